@@ -1,0 +1,63 @@
+// The parts of a cave that never change: its rock, and the ways that water can take through it.
+
+// Row 0 is just under the ground, and rows count downward.
+pub data Cell { x: Int, y: Int }
+
+// Each rain down this crack brings `units` of mineral to the junction numbered `to`.
+pub data Crack { x: Int, units: Size, to: Size }
+
+// A spike and the mound beneath it. Together they have `2 * half_height` cells to fill, from row
+// `top` down. Each of them is `head_start` cells long before any rain.
+pub data Formation { x: Int, top: Int, half_height: Size, head_start: Size, is_marked: Bool }
+  where head_start < half_height
+
+// The first row of rock under the mound.
+pub fn Formation.floor(self) -> Int { @top + 2 * @half_height }
+
+// Whether the stone fills a cell, once `deposit` units have been left here. A unit adds one cell to
+// the spike and one to the mound.
+pub fn Formation.fills(self, cell: Cell, deposit: Int) -> Bool {
+  length = @head_start + deposit
+  cell.x == @x and (@top <= cell.y < @top + length or @floor() - length <= cell.y < @floor())
+}
+
+pub type Feature = formation(Formation) | fork(Cell)
+
+// A place where water has two ways on. A formation overflows to `first`, until it's a column and
+// diverts to `second`. A fork uses both.
+pub data Junction { name: Text, feature: Feature, first: Size, second: Size }
+
+// How many units can be left here in all.
+pub fn Junction.capacity(self) -> Int {
+  match @feature {
+    :formation(formation) => formation.half_height - formation.head_start
+    :fork(_) => 0
+  }
+}
+
+pub fn Junction.is_marked(self) -> Bool {
+  @feature is :formation(formation) and formation.is_marked
+}
+
+// `hollow` has every cell that isn't bedrock. Junctions are numbered by their place in the list,
+// and the number after the last stands for the river, which is the cave's drain.
+pub data Cave {
+  width: Size,
+  height: Size,
+  hollow: Set<Cell>,
+  roost: Cell,
+  mouth: Cell,
+  cracks: List<Crack>,
+  junctions: List<Junction>,
+} where runs_downhill(cracks, junctions)
+
+pub fn Cave.river(self) -> Size { @junctions.size }
+
+// Whether every way leads to a later junction or to the river, so that water can't go in circles.
+pub fn runs_downhill(cracks: [Crack], junctions: [Junction]) -> Bool {
+  river = junctions.size
+  (cracks.all(crack => crack.to <= river))
+    and (every at in 0..river {
+      at < junctions[at].first <= river and at < junctions[at].second <= river
+    })
+}
