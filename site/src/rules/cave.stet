@@ -16,7 +16,7 @@ pub fn Formation.floor(self) -> Int { @top + 2 * @half_height }
 
 // Whether the stone fills a cell, once `deposit` units have been left here. A unit adds one cell to
 // the spike and one to the mound.
-pub fn Formation.fills(self, cell: Cell, deposit: Int) -> Bool {
+pub fn Formation.fills(self, cell: Cell, deposit: Size) -> Bool {
   length = @head_start + deposit
   cell.x == @x and (@top <= cell.y < @top + length or @floor() - length <= cell.y < @floor())
 }
