@@ -1,0 +1,140 @@
+// A cave in play. A rain is the only thing that changes one.
+import ./bats
+import ./cave { Cave, Cell }
+import ./water { Flow }
+
+pub type Outcome = growing | won | bats_shut_in
+
+// `deposits` has the units that have been left at each junction, and `moves` the crack that each
+// rain went down. `rained` and `drained` count all the units that have come in and gone out.
+pub type Game {
+  pub readonly cave: Frozen<Cave>,
+  pub readonly deposits: List<Size>,
+  pub readonly moves: List<Int> = [],
+  pub readonly rained: Int = 0,
+  pub readonly drained: Int = 0,
+}
+  claim @deposits.size == @cave.junctions.size
+  // Every unit that has ever fallen is in the stone or has left by the river.
+  claim @rained == @deposits.sum() + @drained
+  // A spike never grows through its mound.
+  claim every at in 0..@deposits.size { @deposits[at] <= @cave.junctions[at].capacity() }
+
+pub fn Game.new(take cave: Cave) -> Game {
+  deposits = List.filled(cave.junctions.size, Size(0))
+  Game { cave: Frozen.of(cave), deposits }
+}
+
+// Plays saved moves again. It stops at one that names no crack, or that comes after the game's end.
+pub fn replay(take cave: Cave, moves: [Int]) -> Game {
+  var game = Game(cave)
+  for crack in moves {
+    if not 0 <= crack < game.cave.cracks.size or game.outcome() != :growing { break }
+    game.rain(crack)
+  }
+
+  game
+}
+
+// Where a rain down this crack would go.
+pub fn Game.forecast(self, crack: Int) -> Flow {
+  require 0 <= crack < @cave.cracks.size
+
+  water.trace_flow(@cave, @deposits, @cave.cracks[crack])
+}
+
+pub fn Game.rain(edit self, crack: Int) {
+  require 0 <= crack < @cave.cracks.size
+  spec foreseen = old @forecast(crack)
+  claim identical(@cave, old @cave) and @moves == old @moves + [crack]
+  claim @rained == old @rained + @cave.cracks[crack].units
+
+  // The rain does just what was forecast for the cave as it stood.
+  claim @drained == old @drained + foreseen.drained
+  claim every at in 0..@deposits.size {
+    @deposits[at] == (old @deposits)[at] + foreseen.shares[at].kept
+  }
+
+  // Stone never shrinks, and one rain adds no more than a unit to any of it.
+  claim every at in 0..@deposits.size { 0 <= @deposits[at] - (old @deposits)[at] <= 1 }
+
+  // The rain that finishes a column isn't diverted by it.
+  claim every at in 0..@deposits.size {
+    if @deposits[at] != (old @deposits)[at] { foreseen.shares[at].second.units == 0 }
+  }
+
+  flow = @forecast(crack)
+  for at, share in flow.shares { @deposits[at] += share.kept }
+  @rained += @cave.cracks[crack].units
+  @drained += flow.drained
+  @moves.push(crack)
+}
+
+// How many more units it takes to make a column here.
+pub fn Game.units_needed(self, junction: Int) -> Int {
+  @cave.junctions[junction].capacity() - @deposits[junction]
+}
+
+// How many marked formations aren't columns yet.
+pub fn Game.columns_left(self) -> Int {
+  claim (result == 0) == @has_every_marked_column()
+
+  var left = 0
+  for at, junction in @cave.junctions {
+    if junction.is_marked() and @units_needed(at) > 0 { left += 1 }
+  }
+
+  left
+}
+
+spec fn Game.has_every_marked_column(self) -> Bool {
+  every at in 0..@deposits.size {
+    if @cave.junctions[at].feature is :formation(stone) and stone.is_marked {
+      stone.head_start + @deposits[at] == stone.half_height
+    }
+  }
+}
+
+spec fn Game.is_filled_by(self, at: Int, cell: Cell) -> Bool {
+  0 <= at < @deposits.size
+    and @cave.junctions[at].feature is :formation(stone)
+    and stone.fills(cell, @deposits[at])
+}
+
+pub fn Game.open_cells(self) -> Set<Cell> {
+  claim every cell: Cell {
+    result.has(cell)
+      == (@cave.hollow.has(cell)
+        and (every at in 0..@deposits.size { not @is_filled_by(at, cell) }))
+  }
+
+  var open = copy @cave.hollow
+  open.retain(cell => not @is_stone(cell))
+  open
+}
+
+fn Game.is_stone(self, cell: Cell) -> Bool {
+  claim result == (any at in 0..@deposits.size { @is_filled_by(at, cell) })
+
+  for at, junction in @cave.junctions {
+    if junction.feature is :formation(stone) and stone.fills(cell, @deposits[at]) { return true }
+  }
+
+  false
+}
+
+// The bats' way from their roost to the cave's mouth.
+pub fn Game.passage(self) -> List<Cell>? {
+  bats.find_passage(@open_cells(), @cave.roost, @cave.mouth)
+}
+
+pub fn Game.outcome(self) -> Outcome {
+  spec can_leave = any route: List<Cell> {
+    bats.is_passage(route, @open_cells(), @cave.roost, @cave.mouth)
+  }
+
+  claim (result == :bats_shut_in) == not can_leave
+  claim (result == :won) == (can_leave and @has_every_marked_column())
+
+  if @passage() is none { :bats_shut_in } else if @columns_left() == 0 { :won } else { :growing }
+}
