@@ -1,0 +1,24 @@
+// Looks ahead, for hints and to check each cave's par.
+import ./game { Game }
+
+// Gives the fewest further rains that win, or none if no rains do.
+pub fn solve(start: Game) -> List<Int>? {
+  var queue = Deque<Game>(), seen = Set.of([start.deposits])
+  queue.push_back(start)
+  while queue.pop_front() is some(game) {
+    // Stone never shrinks, so bats that can leave at the end could leave all along. That saves
+    // looking for their passage after every rain.
+    if game.columns_left() == 0 {
+      if game.outcome() == :won { return game.moves[start.moves.size..] }
+      continue
+    }
+
+    for crack in 0..game.cave.cracks.size {
+      var next = copy game
+      next.rain(crack)
+      if seen.add(next.deposits) { queue.push_back(next) }
+    }
+  }
+
+  none
+}

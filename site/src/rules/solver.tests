@@ -1,0 +1,16 @@
+import ./game { replay }
+import ./samples { sample, sample_survey }
+import ./survey
+
+test "the solver gives just the rains that are still to come" {
+  expect solve(Game(sample)) == [0, 0]
+  expect solve(replay(sample, [0])) == [0]
+  expect solve(replay(sample, [0, 0]))?.size == 0
+}
+
+test "a game can be hopeless while the bats still have their way" {
+  // Here only the fork reaches D, and its other branch finishes C across the last way out.
+  rerouted = sample_survey.replace("3 on A", "3 on B").replace("C then river", "C then C")
+  game = replay(survey.read_cave(rerouted), [1])
+  expect game.outcome() == :growing and solve(game) is none
+}
