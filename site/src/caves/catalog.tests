@@ -1,0 +1,47 @@
+import ../rules/cave { Cell }
+import ./model { Model }
+import ../rules/game { Game, replay }
+import ../rules/solver { solve }
+
+test "each cave can be won in its par, and in no fewer rains" {
+  set_time_limit(120s)
+  level = levels[each(0..levels.size)]
+  expect Game(level.cave).outcome() == :growing
+  moves = solve(Game(level.cave)) else panic("{level.title} can't be won")
+  expect moves.size == level.par
+  expect replay(level.cave, moves).outcome() == :won
+}
+
+test "each cave has its own id" {
+  expect Set.of(levels.map(level => level.id)).size == levels.size
+}
+
+test "each column above the lowest chambers sends its water somewhere new" {
+  cave = levels[each(0..levels.size)].cave
+  expect cave.junctions.all(it => it.first != it.second or it.first == cave.river())
+}
+
+test "the Squeeze shuts the bats in though neither of its twin stones is a column" {
+  game = replay(levels[5].cave, [1, 2])
+  expect game.units_needed(5) == 1 and game.units_needed(6) == 1
+  expect game.outcome() == :bats_shut_in
+}
+
+test "any rains leave the same cells, drain and outcome as the plain model" (presses: [u8; 16]) {
+  set_time_limit(120s)
+  survey = each(parting_ways, squeeze, cathedral)
+  var game = Game(read_cave(survey)), model = Model(survey)
+  for press in presses[..Int(presses[15]) % 16] {
+    crack = Int(press) % game.cave.cracks.size
+    game.rain(crack)
+    model.rain(crack)
+    expect game.drained == model.drained
+  }
+
+  open = game.open_cells()
+  for y in 0..game.cave.height {
+    for x in 0..game.cave.width { expect open.has(Cell { x, y }) == model.is_open(x, y) }
+  }
+
+  expect game.outcome() == model.outcome()
+}
