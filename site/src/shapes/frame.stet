@@ -19,3 +19,6 @@ pub fn fit(cave: Cave, pixels_wide: F64, pixels_high: F64) -> Frame {
 pub fn Frame.to_pixels(self, point: Point) -> Point {
   Point((point.x - @left) * @scale, (point.y - @top) * @scale)
 }
+
+// Labels are a cell high, unless that would be too small to read.
+pub fn Frame.label_size(self) -> F64 { (14.0 / @scale).clamp(1.0, 1.7) }

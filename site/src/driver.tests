@@ -1,0 +1,32 @@
+// Helpers for the page's tests.
+import test_tabs { BrowserTab, TestColor, css, open_blank_tab, wait }
+
+// Opens the page at a low frame rate, which makes long waits cheap.
+pub fn open_page() -> BrowserTab {
+  tab = open_blank_tab()
+  tab.set_frame_rate(4)
+  tab.visit("/")
+  wait(1s)
+  tab
+}
+
+// A canvas's color at a point of the first cave, given in cells. That cave is 34 cells wide, and
+// its 25 rows have 6.5 of sky above them and 2.6 of river below.
+pub fn color_in_cave(tab: BrowserTab, x: F64, y: F64, canvas: Str = "#cave") -> TestColor {
+  box = tab.bounding_box(css("#cave"))
+  scale = box.height / 34.1
+  tab.color_at(css(canvas), box.width / 2.0 + (x - 17.0) * scale, (y + 6.5) * scale)
+}
+
+// Reads down some cells of the first cave, with G for golden stone, S for plain stone and a dot for
+// anything else. It looks a little to one side of where the drops fall.
+pub fn stone_at(tab: BrowserTab, x: Int, top: Int, height: Int) -> Text {
+  var seen = ""
+  for y in top..top + height {
+    color = color_in_cave(tab, F64(x) + 0.38, F64(y) + 0.5)
+    is_stone = color.a == 255 and color.r > color.b
+    seen.add(if not is_stone { "." } else if color.r - color.b > 60 { "G" } else { "S" })
+  }
+
+  seen
+}

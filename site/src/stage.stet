@@ -1,0 +1,46 @@
+// The cave on the screen.
+import browser
+import ./picture/backdrop { draw_backdrop }
+import ./picture/brush { fresh_pen }
+import ./picture/scene { Scene, draw_scene }
+import ./play
+import ./shapes/frame { fit }
+
+pub view Stage() {
+  var size = (800.0, 600.0)
+  live framing = fit(play.level.cave, @size.0, @size.1)
+  live scenery = Scene(play.game)
+
+  fn measure(stage: HTMLElement) { @size = (F64(stage.client_width), F64(stage.client_height)) }
+
+  fn follow_size(stage: HTMLElement) {
+    measure(stage)
+    ResizeObserver(_ => measure(stage)).observe(stage)
+  }
+
+  task paint_backdrop {
+    restart on @size, play.level.id
+
+    await next_draw()
+    pen = fresh_pen(document.element("canvas#backdrop"), @framing) else return
+    draw_backdrop(pen, play.level.cave, @framing)
+  }
+
+  fn animate(canvas: HTMLCanvasElement) {
+    loop {
+      now = await Window.next_frame()
+      pen = fresh_pen(canvas, @framing) else return
+      draw_scene(pen, @scenery, @framing, now / 1000.0)
+    }
+  }
+
+  <div class="stage" on.mount={follow_size(element)}>
+    <canvas id="backdrop" aria-hidden="true"></canvas>
+    <canvas
+      id="cave"
+      role="img"
+      aria-label="A cross section of the cave"
+      on.mount={await animate(element)}
+    ></canvas>
+  </div>
+}
