@@ -12,9 +12,3 @@
 }
 
 body { background: var(--night) }
-
-main {
-  display: grid;
-  grid-template: "stage" 1fr / 1fr;
-  height: 100dvh;
-}

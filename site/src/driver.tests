@@ -30,3 +30,16 @@ pub fn stone_at(tab: BrowserTab, x: Int, top: Int, height: Int) -> Text {
 
   seen
 }
+
+pub fn cloud(crack: Int) -> Text { css(".cloud[aria-label$='crack {crack}']") }
+
+// Presses each of these clouds in turn, and waits for the last rain to end.
+pub fn rain(tab: BrowserTab, cracks: [Int]) {
+  for crack in cracks { tab.click(cloud(crack)) }
+  wait(6s)
+}
+
+// The golden columns, the bats' way, the years, the par, and the ledger's three figures.
+pub fn figures(tab: BrowserTab) -> Text { tab.texts(css(".panel dd")).join(" | ") }
+
+pub fn news(tab: BrowserTab) -> Text { tab.texts(css(".news [role=status]")).join("") }

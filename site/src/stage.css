@@ -10,3 +10,20 @@ canvas {
   width: 100%;
   height: 100%;
 }
+
+/* The canvas draws each cloud. Its button is an unseen box, from above the cloud to the ground. */
+.cloud {
+  position: absolute;
+  min-width: 0;
+  min-height: 0;
+  padding: 0;
+  border: 0;
+  border-radius: 1rem;
+  background: none;
+  box-shadow: none;
+  cursor: pointer;
+  touch-action: manipulation;
+  -webkit-tap-highlight-color: transparent;
+}
+
+.cloud[aria-disabled="true"] { cursor: not-allowed }

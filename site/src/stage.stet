@@ -4,7 +4,10 @@ import ./picture/backdrop { draw_backdrop }
 import ./picture/brush { fresh_pen }
 import ./picture/scene { Scene, draw_scene }
 import ./play
-import ./shapes/frame { fit }
+import ./rules/cave { Crack }
+import ./shapes/channels { cloud_over }
+import ./shapes/frame { Frame, fit }
+import ./words
 
 pub view Stage() {
   var size = (800.0, 600.0)
@@ -39,8 +42,26 @@ pub view Stage() {
     <canvas
       id="cave"
       role="img"
-      aria-label="A cross section of the cave"
+      aria-label={words.describe(play.game)}
       on.mount={await animate(element)}
     ></canvas>
+    for at, crack in play.level.cave.cracks key at {
+      <CloudButton number={at} crack={crack} framing={@framing}/>
+    }
   </div>
+}
+
+view CloudButton(number: Int, crack: Crack, framing: Frame) {
+  corner = framing.to_pixels(cloud_over(crack).moved(-2.4, -2.1))
+
+  <button
+    class="cloud"
+    aria-label="Rain {words.units(crack.units)} down crack {number + 1}"
+    aria-disabled={play.outcome != :growing}
+    style.left="{corner.x}px"
+    style.top="{corner.y}px"
+    style.width="{4.8 * framing.scale}px"
+    style.height="{6.6 * framing.scale}px"
+    on.click={play.rain(number)}
+  ></button>
 }

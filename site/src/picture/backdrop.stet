@@ -64,7 +64,7 @@ fn draw_river(pen: Pen, cave: Cave, frame: Frame) {
   pen.fill_style = "#0b101c"
   fill_below(pen, frame, roof.y - 0.2, 0.25, 21)
   use_blend(pen, roof.moved(0.0, 1.0), roof.moved(0.0, 2.6), ["#246f8c", "#0d2b45"])
-  fill_below(pen, frame, roof.y + 1.0, 0.04, 22)
+  fill_below(pen, frame, channels.river_surface(cave), 0.04, 22)
 }
 
 fn draw_chambers(pen: Pen, cave: Cave) {

@@ -6,6 +6,7 @@ import ../shapes/frame { Frame }
 import ./brush { Pen }
 import ./stones
 import ./waterways
+import ./weather
 
 // A game, with what's too slow to work out again for each frame.
 pub data Scene { game: Game, channels: List<Channel> }
@@ -15,6 +16,11 @@ pub fn Scene.new(game: Game) -> Scene { Scene { game, channels: channels.lay_out
 pub fn draw_scene(pen: Pen, scene: Scene, frame: Frame, seconds: F64) {
   game = scene.game
   waterways.draw_current(pen, game.cave, frame, seconds)
+  for at, crack in game.cave.cracks {
+    weather.draw_opening(pen, crack, at + 1, frame.label_size())
+    weather.draw_cloud(pen, crack, false, seconds)
+  }
+
   for channel in scene.channels { waterways.draw_channel(pen, channel, game, seconds) }
   for at, junction in game.cave.junctions {
     :formation(stone) = junction.feature else continue

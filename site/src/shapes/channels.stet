@@ -19,6 +19,8 @@ pub fn root(stone: Formation) -> Point { Point(F64(stone.x) + 0.5, F64(stone.top
 // Where a mound stands on the floor.
 pub fn foot(stone: Formation) -> Point { Point(F64(stone.x) + 0.5, F64(stone.floor())) }
 
+pub fn river_surface(cave: Cave) -> F64 { F64(cave.height) + 1.0 }
+
 pub fn lay_out(cave: Cave) -> List<Channel> {
   var all = List<Channel>()
   for at, crack in cave.cracks {
@@ -50,7 +52,7 @@ fn ways_on(cave: Cave, at: Int) -> List<Channel> {
 
 // Where water that leaves `from` enters a junction, or the river straight below.
 fn inlet(cave: Cave, to: Size, from: Point) -> Point {
-  junction = cave.junctions.get(to) else return Point(from.x, F64(cave.height))
+  junction = cave.junctions.get(to) else return Point(from.x, river_surface(cave))
   match junction.feature {
     :formation(stone) => root(stone)
     :fork(cell) => center(cell)

@@ -9,13 +9,13 @@ test "each channel runs from what feeds it to what it feeds" {
   expect ends[4] == (:second(0), Point(5.5, 1.5), Point(7.5, 3.0))
   expect ends[5] == (:first(1), Point(3.0, 5.0), Point(3.5, 9.0))
   expect ends[6] == (:second(1), Point(4.0, 5.0), Point(6.5, 9.0))
-  expect ends[10] == (:both(4), Point(6.5, 11.0), Point(6.5, 14.0))
+  expect ends[10] == (:both(4), Point(6.5, 11.0), Point(6.5, 15.0))
 }
 
 test "no channel is drawn through a chamber, and every cave has a drain into the river" {
   cave = levels[each(0..levels.size)].cave
   all = lay_out(cave)
-  expect all.any(it => it.to == cave.river() and it.line[segments].y == F64(cave.height))
+  expect all.any(it => it.to == cave.river() and it.line[segments].y == river_surface(cave))
   for point in all.flat_map(it => it.line[1..segments]) {
     expect not cave.hollow.has(Cell {
       x: point.x.floor().to_int_clamped(),

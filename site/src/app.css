@@ -1,0 +1,18 @@
+main {
+  display: grid;
+  grid-template: "head stage" auto "panel stage" 1fr / 22rem 1fr;
+  min-height: 100dvh;
+}
+
+header { grid-area: head; display: grid; gap: 0.75rem; padding: 1.25rem 1.25rem 0.75rem }
+h1 { color: var(--gold); font-size: 1.15rem; font-style: italic; font-weight: 400 }
+h2 { font-size: 2rem; font-weight: 400; line-height: 1.1 }
+hgroup p { font-size: 0.72rem; letter-spacing: 0.12em; text-transform: uppercase }
+.lesson { min-height: 4lh; color: #cfd0dc }
+
+@media (max-width: 52rem) {
+  main { grid-template: "head" auto "stage" min(112vw, 70dvh) "panel" 1fr / minmax(0, 1fr) }
+  header { gap: 0.4rem; padding-top: 0.6rem }
+  h2 { font-size: 1.5rem }
+  .lesson { min-height: 0; font-size: 0.875rem }
+}

@@ -1,0 +1,50 @@
+.panel {
+  grid-area: panel;
+  display: flex;
+  flex-direction: column;
+  gap: 1rem;
+  padding: 0 1.25rem 1.25rem;
+}
+
+/* This is tall enough for any message, so that the buttons below it don't move. */
+.news {
+  display: grid;
+  align-content: center;
+  gap: 0.6rem;
+  min-height: 10rem;
+  padding: 0.75rem 1rem;
+  border: 1px solid #ffffff14;
+  border-radius: 0.75rem;
+  background: #1a1c2a;
+  text-align: center;
+  transition: background 0.5s, border-color 0.5s;
+}
+
+.news h3 { font-size: 1.35rem }
+.news.won { border-color: var(--gold); background: #2b2416 }
+.news.won h3, .gold { color: var(--gold) }
+.news.bats_shut_in { border-color: var(--alarm); background: #2d1a1c }
+.bats { color: var(--bat) }
+.news.bats_shut_in h3, .bats.shut { color: var(--alarm) }
+
+.controls { display: flex; gap: 0.5rem }
+.controls button { flex: 1; min-height: 2.5rem }
+
+dl, dd { margin: 0 }
+dt { color: var(--muted-foreground); font-size: 0.8rem; font-weight: 400 }
+dd { font: 1.5rem/1.25 var(--font-heading); font-variant-numeric: lining-nums }
+
+.goals { display: grid; grid-template-columns: 1fr 1fr; gap: 0.75rem; text-align: center }
+
+.ledger { display: flex; gap: 0; padding-top: 1rem; border-top: 1px solid #ffffff14 }
+.ledger div { position: relative; display: flex; flex: 1; flex-direction: column-reverse; text-align: center }
+.ledger dd { color: var(--water) }
+.ledger div::before { position: absolute; top: 0.3rem; left: -0.3rem; color: var(--muted-foreground) }
+.ledger div:nth-child(2)::before { content: "=" }
+.ledger div:nth-child(3)::before { content: "+" }
+
+@media (max-width: 52rem) {
+  .panel { padding-top: 0.75rem }
+  .controls { order: -1 }
+  .news { min-height: 5rem }
+}

@@ -1,0 +1,76 @@
+// What stands beside the cave: the news, the controls and the figures.
+import icons { Icon }
+import ./play
+import ./words
+
+pub view Panel() {
+  <section class="panel" aria-label="Progress">
+    <News/>
+    <Controls/>
+    <Goals/>
+    <Ledger/>
+  </section>
+}
+
+view News() {
+  <div class="news {play.outcome.name}">
+    <div role="status">
+      match play.outcome {
+        :growing => <p>"Choose a cloud."</p>
+        :won => {
+          <h3>"The stones have met"</h3>
+          <p>{words.verdict(play.game.moves.size, play.level.par)}</p>
+        }
+        :bats_shut_in => {
+          <h3>"The bats are shut in"</h3>
+          <p>"No open cells join their roost to the sky. Undo a rain to let them out."</p>
+        }
+      }
+    </div>
+  </div>
+}
+
+view Controls() {
+  is_untouched = play.game.moves.is_empty()
+
+  <div class="controls">
+    <button
+      class.primary={play.outcome == :bats_shut_in}
+      disabled={is_untouched}
+      on.click={play.undo()}
+    >
+      <Icon name={icons.undo_2}/>"Undo"
+    </button>
+    <button disabled={is_untouched} on.click={play.restart()}>
+      <Icon name={icons.rotate_ccw}/>"Restart"
+    </button>
+  </div>
+}
+
+view Goals() {
+  marked = play.game.cave.junctions.count(junction => junction.is_marked())
+  is_shut = play.outcome == :bats_shut_in
+
+  <dl class="goals">
+    <div>
+      <dt>"Golden columns"</dt>
+      <dd class="gold">"{marked - play.game.columns_left()} of {marked}"</dd>
+    </div>
+    <div>
+      <dt>"Bats' way out"</dt>
+      <dd class="bats" class.shut={is_shut}>
+        if is_shut { "Closed" } else { "Open" }
+      </dd>
+    </div>
+    <div><dt>"Years gone by"</dt><dd>{words.years(play.game.moves.size)}</dd></div>
+    <div><dt>"Fewest possible"</dt><dd>{words.years(play.level.par)}</dd></div>
+  </dl>
+}
+
+view Ledger() {
+  <dl class="ledger" aria-label="Mineral units">
+    <div><dt>"units fell"</dt><dd>"{play.game.rained}"</dd></div>
+    <div><dt>"in stone"</dt><dd>"{play.game.deposits.sum()}"</dd></div>
+    <div><dt>"to the river"</dt><dd>"{play.game.drained}"</dd></div>
+  </dl>
+}

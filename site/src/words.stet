@@ -1,0 +1,43 @@
+// The sentences that the page makes from a game.
+import ./rules/game { Game }
+
+const years_per_rain = 1000
+
+pub fn rains(count: Int) -> Text { count.with_noun("rain", "rains") }
+
+pub fn units(count: Int) -> Text { count.with_noun("unit", "units") }
+
+pub fn years(rain_count: Int) -> Text { (rain_count * years_per_rain).with_commas() }
+
+pub fn verdict(rain_count: Int, par: Int) -> Text {
+  comparison = if rain_count <= par {
+    "It can't be done sooner."
+  } else {
+    "It can be done in {years(par)}."
+  }
+
+  "It took {years(rain_count)} years, and the bats fly free. {comparison}"
+}
+
+// What the picture shows, for someone who can't see it.
+pub fn describe(game: Game) -> Text {
+  var sentences: List<Text> = ["A cross section of the cave."]
+  for at, crack in game.cave.cracks {
+    sentences.push("Crack {at + 1} leads to {place(game, crack.to)}.")
+  }
+
+  for at in 0..game.cave.junctions.size { sentences.push(describe_junction(game, at)) }
+
+  sentences.join(" ")
+}
+
+fn describe_junction(game: Game, at: Int) -> Text {
+  junction = game.cave.junctions[at]
+  name = if junction.is_marked() { "Golden {junction.name}" } else { junction.name }
+  (first, second) = (place(game, junction.first), place(game, junction.second))
+  if junction.feature is :fork(_) { return "{name} forks to {first} and {second}." }
+  if game.units_needed(at) == 0 { return "{name} is a column, and leads to {second}." }
+  "{name} needs {game.units_needed(at)}, and leads to {first}, then to {second}."
+}
+
+fn place(game: Game, number: Int) -> Text { game.cave.junctions.get(number)?.name else "the river" }
