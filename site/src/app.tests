@@ -1,14 +1,14 @@
 import test_tabs { css, wait }
-import ./driver { cloud, figures, news, open_page, rain }
+import ./driver { cloud, figures, news, open_page, rain_on }
 
 with test_tabs
 
 test "three rains win the first cave, and the figures follow" {
   tab = open_page()
   expect figures(tab) == "0 of 2 | Open | 0 | 3,000 | 0 | 0 | 0"
-  rain(tab, [1])
+  rain_on(tab, [1])
   expect figures(tab) == "0 of 2 | Open | 1,000 | 3,000 | 3 | 2 | 1"
-  rain(tab, [1, 1])
+  rain_on(tab, [1, 1])
   expect figures(tab) == "2 of 2 | Open | 3,000 | 3,000 | 9 | 6 | 3"
   expect news(tab)
     == "The stones have met It took 3,000 years, and the bats fly free. It can't be done sooner."
@@ -17,13 +17,13 @@ test "three rains win the first cave, and the figures follow" {
 
 test "a slower win says what's possible" {
   tab = open_page()
-  rain(tab, [2, 1, 1, 1])
+  rain_on(tab, [2, 1, 1, 1])
   expect news(tab).ends_with("It took 4,000 years, and the bats fly free. It can be done in 3,000.")
 }
 
 test "the golden columns don't win while the bats are shut in, and Undo lets them out" {
   tab = open_page()
-  rain(tab, [3, 3, 1, 1, 1])
+  rain_on(tab, [3, 3, 1, 1, 1])
   expect figures(tab) == "2 of 2 | Closed | 5,000 | 3,000 | 15 | 10 | 5"
   expect news(tab).starts_with("The bats are shut in")
   tab.click("Undo")
@@ -36,7 +36,7 @@ test "the golden columns don't win while the bats are shut in, and Undo lets the
 test "the page fits a phone" {
   tab = open_page()
   tab.resize(360, 740)
-  rain(tab, [1, 1, 1])
+  rain_on(tab, [1, 1, 1])
   expect news(tab).starts_with("The stones have met")
   expect not tab.overflows_horizontally(css("html"))
 }

@@ -34,7 +34,7 @@ pub fn stone_at(tab: BrowserTab, x: Int, top: Int, height: Int) -> Text {
 pub fn cloud(crack: Int) -> Text { css(".cloud[aria-label$='crack {crack}']") }
 
 // Presses each of these clouds in turn, and waits for the last rain to end.
-pub fn rain(tab: BrowserTab, cracks: [Int]) {
+pub fn rain_on(tab: BrowserTab, cracks: [Int]) {
   for crack in cracks { tab.click(cloud(crack)) }
   wait(6s)
 }

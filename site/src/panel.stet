@@ -31,7 +31,7 @@ view News() {
 }
 
 view Controls() {
-  is_untouched = play.game.moves.is_empty()
+  is_untouched = play.moves.is_empty()
 
   <div class="controls">
     <button

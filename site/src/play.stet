@@ -1,20 +1,58 @@
 // The game in progress, and all that the player can do to it.
 import ./caves/catalog { levels }
+import ./motion
 import ./rules/game { Game, replay }
+
+const rows_per_second = 10.0
 
 pub var level_number = 0
 pub var game = Game(levels[0].cave)
 
+// The crack that a rain is going down, and the row that it has reached. Until it ends, `game` is
+// the cave as it stood when the rain began.
+pub var falling: Int? = none
+pub var depth = 0.0
+
 pub live level = levels[@level_number]
 pub live outcome = @game.outcome()
 
-pub fn rain(crack: Int) {
-  if @outcome != :growing { return }
-  @game.rain(crack)
+// The rains so far, including one that's still falling.
+pub live moves: List<Int> = if @falling is some(crack) {
+  @game.moves + [crack]
+} else {
+  @game.moves
 }
 
-pub fn undo() { rewind_to(max(@game.moves.size - 1, 0)) }
+pub fn rain(crack: Int) {
+  // Someone who's in a hurry needn't wait for the last rain.
+  finish_rain()
+  if @outcome != :growing { return }
+  @falling = crack
+  @depth = -4.0
+  if motion.is_reduced { finish_rain() }
+}
+
+task let_rain_fall {
+  run while @falling is not none
+
+  var last_frame = await Window.next_frame()
+  loop {
+    now = await Window.next_frame()
+    @depth += rows_per_second * (now - last_frame) / 1000.0
+    last_frame = now
+    if @depth > F64(@level.cave.height + 5) { finish_rain() }
+  }
+}
+
+fn finish_rain() {
+  if @falling.take() is some(crack) { @game.rain(crack) }
+}
+
+pub fn undo() { rewind_to(max(@moves.size - 1, 0)) }
 
 pub fn restart() { rewind_to(0) }
 
-fn rewind_to(rains: Int) { @game = replay(@level.cave, @game.moves[..rains]) }
+fn rewind_to(rains: Int) {
+  @game = replay(@level.cave, @moves[..rains])
+  @falling = none
+}

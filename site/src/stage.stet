@@ -1,13 +1,22 @@
 // The cave on the screen.
 import browser
+import ./motion
 import ./picture/backdrop { draw_backdrop }
 import ./picture/brush { fresh_pen }
-import ./picture/scene { Scene, draw_scene }
+import ./picture/rainfall { Rainfall }
+import ./picture/scene { Instant, Scene, draw_scene }
 import ./play
 import ./rules/cave { Crack }
 import ./shapes/channels { cloud_over }
 import ./shapes/frame { Frame, fit }
 import ./words
+
+fn instant(frame_time: F64) -> Instant {
+  Instant {
+    seconds: if motion.is_reduced { 0.0 } else { frame_time / 1000.0 },
+    rain: play.falling.map(crack => Rainfall(play.game, crack, depth: play.depth)),
+  }
+}
 
 pub view Stage() {
   var size = (800.0, 600.0)
@@ -33,7 +42,7 @@ pub view Stage() {
     loop {
       now = await Window.next_frame()
       pen = fresh_pen(canvas, @framing) else return
-      draw_scene(pen, @scenery, @framing, now / 1000.0)
+      draw_scene(pen, @scenery, @framing, instant(now))
     }
   }
 

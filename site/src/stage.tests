@@ -1,5 +1,5 @@
 import test_tabs { css, wait }
-import ./driver { color_in_cave, open_page, rain, stone_at }
+import ./driver { color_in_cave, open_page, rain_on, stone_at }
 
 with test_tabs
 
@@ -14,17 +14,17 @@ test "the first cave is drawn as it was surveyed" {
 
 test "each rain grows the spikes that it reaches and their mounds, until they meet" {
   tab = open_page()
-  rain(tab, [1])
+  rain_on(tab, [1])
   expect stone_at(tab, 9, 4, 8) == "GG....GG" and stone_at(tab, 6, 16, 6) == "G....G"
   expect stone_at(tab, 14, 16, 6) == "S....S"
-  rain(tab, [1, 1])
+  rain_on(tab, [1, 1])
   expect stone_at(tab, 9, 4, 8) == "GGGGGGGG" and stone_at(tab, 6, 16, 6) == "GGGGGG"
   expect stone_at(tab, 14, 16, 6) == "S....S"
 }
 
 test "a column carries the next rain to another spike, in the picture and in its description" {
   tab = open_page()
-  rain(tab, [2, 2, 2, 2])
+  rain_on(tab, [2, 2, 2, 2])
   expect stone_at(tab, 18, 5, 8) == "SSSSSSSS"
   expect stone_at(tab, 14, 16, 6) == "SS..SS" and stone_at(tab, 22, 17, 6) == "S....S"
   description = tab.name_of(css("#cave"))

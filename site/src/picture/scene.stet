@@ -4,6 +4,7 @@ import ../rules/game { Game }
 import ../shapes/channels { Channel }
 import ../shapes/frame { Frame }
 import ./brush { Pen }
+import ./rainfall { Rainfall }
 import ./stones
 import ./waterways
 import ./weather
@@ -13,18 +14,45 @@ pub data Scene { game: Game, channels: List<Channel> }
 
 pub fn Scene.new(game: Game) -> Scene { Scene { game, channels: channels.lay_out(game.cave) } }
 
-pub fn draw_scene(pen: Pen, scene: Scene, frame: Frame, seconds: F64) {
-  game = scene.game
-  waterways.draw_current(pen, game.cave, frame, seconds)
-  for at, crack in game.cave.cracks {
+// What differs from one frame to the next.
+pub data Instant { seconds: F64, rain: Rainfall? = none }
+
+pub fn draw_scene(pen: Pen, scene: Scene, frame: Frame, now: Instant) {
+  draw_sky(pen, scene, frame, now)
+  draw_water(pen, scene, frame, now)
+  draw_stones(pen, scene, frame, now)
+}
+
+fn draw_sky(pen: Pen, scene: Scene, frame: Frame, now: Instant) {
+  for at, crack in scene.game.cave.cracks {
     weather.draw_opening(pen, crack, at + 1, frame.label_size())
-    weather.draw_cloud(pen, crack, false, seconds)
+    weather.draw_cloud(pen, crack, now.rain?.crack == at, now.seconds)
   }
 
-  for channel in scene.channels { waterways.draw_channel(pen, channel, game, seconds) }
-  for at, junction in game.cave.junctions {
+  if now.rain is some(rain) { rainfall.draw_downpour(pen, scene.game.cave, rain) }
+}
+
+fn draw_water(pen: Pen, scene: Scene, frame: Frame, now: Instant) {
+  waterways.draw_current(pen, scene.game.cave, frame, now.seconds)
+  for channel in scene.channels {
+    waterways.draw_channel(pen, channel, scene.game, now.seconds)
+  }
+
+  rain = now.rain else return
+  for channel in scene.channels { rainfall.draw_stream(pen, scene.game.cave, channel, rain) }
+}
+
+fn draw_stones(pen: Pen, scene: Scene, frame: Frame, now: Instant) {
+  for at, junction in scene.game.cave.junctions {
     :formation(stone) = junction.feature else continue
-    stones.draw_stone(pen, stone, F64(game.deposits[at]))
-    stones.draw_tag(pen, stone, game.units_needed(at), frame.label_size())
+    deposit = F64(scene.game.deposits[at]) + (now.rain?.growth(at, stone) else 0.0)
+    stones.draw_stone(pen, stone, deposit)
+    if now.rain is some(rain) { rainfall.draw_drip(pen, stone, at, deposit, rain) }
+    stones.draw_tag(
+      pen,
+      stone,
+      junction.capacity() - deposit.floor().to_int_clamped(),
+      frame.label_size(),
+    )
   }
 }
