@@ -34,3 +34,30 @@ test "a column carries the next rain to another spike, in the picture and in its
   )
   expect description.contains("D needs 1")
 }
+
+// Whether any of the bats' lilac shows in a row of these cells of the first cave.
+fn has_bat_trail(tab: test_tabs.BrowserTab, columns: [Int], y: F64) -> Bool {
+  for x in columns {
+    for step in 0..8 {
+      color = color_in_cave(tab, F64(x) + 0.5, y + 0.07 * F64(step))
+      if color.a > 100 and color.b > color.r > color.g { return true }
+    }
+  }
+
+  false
+}
+
+test "the bats' dotted line moves to the other shaft when a column blocks it" {
+  tab = open_page()
+  expect has_bat_trail(tab, [28, 29], 13.75) and not has_bat_trail(tab, [2, 3], 13.75)
+  rain_on(tab, [3, 3])
+  expect has_bat_trail(tab, [2, 3], 13.75) and not has_bat_trail(tab, [28, 29], 13.75)
+}
+
+test "when the bats are shut in, just the cells that they can reach turn red" {
+  tab = open_page()
+  expect color_in_cave(tab, 18.5, 20.5).a == 0
+  rain_on(tab, [3, 3, 3])
+  expect color_in_cave(tab, 18.5, 20.5).r > 240
+  expect color_in_cave(tab, 25.5, 19.5).a == 0
+}

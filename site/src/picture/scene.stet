@@ -4,15 +4,18 @@ import ../rules/game { Game }
 import ../shapes/channels { Channel }
 import ../shapes/frame { Frame }
 import ./brush { Pen }
+import ./colony { Colony, colony_in, draw_colony }
 import ./rainfall { Rainfall }
 import ./stones
 import ./waterways
 import ./weather
 
 // A game, with what's too slow to work out again for each frame.
-pub data Scene { game: Game, channels: List<Channel> }
+pub data Scene { game: Game, channels: List<Channel>, colony: Colony }
 
-pub fn Scene.new(game: Game) -> Scene { Scene { game, channels: channels.lay_out(game.cave) } }
+pub fn Scene.new(game: Game) -> Scene {
+  Scene { game, channels: channels.lay_out(game.cave), colony: colony_in(game) }
+}
 
 // What differs from one frame to the next.
 pub data Instant { seconds: F64, rain: Rainfall? = none }
@@ -21,6 +24,7 @@ pub fn draw_scene(pen: Pen, scene: Scene, frame: Frame, now: Instant) {
   draw_sky(pen, scene, frame, now)
   draw_water(pen, scene, frame, now)
   draw_stones(pen, scene, frame, now)
+  draw_colony(pen, scene.colony, scene.game.cave.roost, now.seconds)
 }
 
 fn draw_sky(pen: Pen, scene: Scene, frame: Frame, now: Instant) {
