@@ -12,11 +12,20 @@ pub view Panel() {
   </section>
 }
 
+fn commentary() -> Text {
+  if play.falling is some(crack) {
+    return "A thousand years of rain run down crack {crack + 1}…"
+  }
+
+  if play.aimed is some(crack) { return words.forecast(play.game, crack) }
+  "Press a cloud to make it rain. The number over a spike counts the drips that it still needs."
+}
+
 view News() {
   <div class="news {play.outcome.name}">
     <div role="status">
       match play.outcome {
-        :growing => <p>"Choose a cloud."</p>
+        :growing => <p>{commentary()}</p>
         :won => {
           <h3>"The stones have met"</h3>
           <p>{words.verdict(play.game.moves.size, play.level.par)}</p>

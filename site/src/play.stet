@@ -13,6 +13,9 @@ pub var game = Game(levels[0].cave)
 pub var falling: Int? = none
 pub var depth = 0.0
 
+// The cloud that has the pointer or the focus.
+var pointed: Int? = none
+
 pub live level = levels[@level_number]
 pub live outcome = @game.outcome()
 
@@ -21,6 +24,15 @@ pub live moves: List<Int> = if @falling is some(crack) {
   @game.moves + [crack]
 } else {
   @game.moves
+}
+
+// The crack whose forecast is showing.
+pub live aimed = if @falling is none and @outcome == :growing { @pointed } else { none }
+
+pub fn point_at(crack: Int) { @pointed = crack }
+
+pub fn point_away_from(crack: Int) {
+  if @pointed == crack { @pointed = none }
 }
 
 pub fn rain(crack: Int) {

@@ -15,6 +15,7 @@ fn instant(frame_time: F64) -> Instant {
   Instant {
     seconds: if motion.is_reduced { 0.0 } else { frame_time / 1000.0 },
     rain: play.falling.map(crack => Rainfall(play.game, crack, depth: play.depth)),
+    aimed: play.aimed,
   }
 }
 
@@ -72,5 +73,9 @@ view CloudButton(number: Int, crack: Crack, framing: Frame) {
     style.width="{4.8 * framing.scale}px"
     style.height="{6.6 * framing.scale}px"
     on.click={play.rain(number)}
+    on.pointerenter={play.point_at(number)}
+    on.pointerleave={play.point_away_from(number)}
+    on.focus={play.point_at(number)}
+    on.blur={play.point_away_from(number)}
   ></button>
 }

@@ -1,5 +1,5 @@
 import test_tabs { css, wait }
-import ./driver { color_in_cave, open_page, rain_on, stone_at }
+import ./driver { cloud, news, color_in_cave, open_page, rain_on, stone_at }
 
 with test_tabs
 
@@ -60,4 +60,30 @@ test "when the bats are shut in, just the cells that they can reach turn red" {
   rain_on(tab, [3, 3, 3])
   expect color_in_cave(tab, 18.5, 20.5).r > 240
   expect color_in_cave(tab, 25.5, 19.5).a == 0
+}
+
+test "pointing at a cloud shows what its rain would grow, until the pointer leaves" {
+  tab = open_page()
+  tab.hover(cloud(3))
+  wait(1s)
+  expect news(tab) == "Crack 3 brings 3 units: 2 for the stones, and 1 for the river."
+  expect color_in_cave(tab, 22.3, 21.5).b > 200
+
+  // This cloud's one unit is spent in the upper chamber.
+  tab.hover(cloud(2))
+  wait(1s)
+  expect news(tab) == "Crack 2 brings 1 unit: 1 for the stones, and 0 for the river."
+  expect color_in_cave(tab, 18.3, 11.5).b > 200 and color_in_cave(tab, 22.3, 21.5).a == 0
+  tab.hover(css("h1"))
+  wait(1s)
+  expect color_in_cave(tab, 18.3, 11.5).a == 0
+}
+
+test "the forecast follows the focus, and warns of shutting the bats in" {
+  tab = open_page()
+  rain_on(tab, [3, 3])
+  tab.focus(cloud(2))
+  expect news(tab).ends_with("It would shut the bats in!")
+  tab.focus(cloud(1))
+  expect news(tab).ends_with("for the river.")
 }

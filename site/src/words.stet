@@ -19,6 +19,14 @@ pub fn verdict(rain_count: Int, par: Int) -> Text {
   "It took {years(rain_count)} years, and the bats fly free. {comparison}"
 }
 
+pub fn forecast(game: Game, crack: Int) -> Text {
+  var after = copy game
+  after.rain(crack)
+  (brought, drained) = (after.rained - game.rained, after.drained - game.drained)
+  warning = if after.outcome() == :bats_shut_in { " It would shut the bats in!" } else { "" }
+  "Crack {crack + 1} brings {units(brought)}: {brought - drained} for the stones, and {drained} for the river.{warning}"
+}
+
 // What the picture shows, for someone who can't see it.
 pub fn describe(game: Game) -> Text {
   var sentences: List<Text> = ["A cross section of the cave."]

@@ -5,6 +5,7 @@ import ../shapes/channels { Channel }
 import ../shapes/frame { Frame }
 import ./brush { Pen }
 import ./colony { Colony, colony_in, draw_colony }
+import ./forecast { draw_forecast }
 import ./rainfall { Rainfall }
 import ./stones
 import ./waterways
@@ -18,11 +19,15 @@ pub fn Scene.new(game: Game) -> Scene {
 }
 
 // What differs from one frame to the next.
-pub data Instant { seconds: F64, rain: Rainfall? = none }
+pub data Instant { seconds: F64, rain: Rainfall? = none, aimed: Int? = none }
 
 pub fn draw_scene(pen: Pen, scene: Scene, frame: Frame, now: Instant) {
   draw_sky(pen, scene, frame, now)
   draw_water(pen, scene, frame, now)
+  if now.aimed is some(crack) {
+    draw_forecast(pen, scene.game, scene.channels, Rainfall(scene.game, crack), frame.label_size())
+  }
+
   draw_stones(pen, scene, frame, now)
   draw_colony(pen, scene.colony, scene.game.cave.roost, now.seconds)
 }
@@ -30,7 +35,7 @@ pub fn draw_scene(pen: Pen, scene: Scene, frame: Frame, now: Instant) {
 fn draw_sky(pen: Pen, scene: Scene, frame: Frame, now: Instant) {
   for at, crack in scene.game.cave.cracks {
     weather.draw_opening(pen, crack, at + 1, frame.label_size())
-    weather.draw_cloud(pen, crack, now.rain?.crack == at, now.seconds)
+    weather.draw_cloud(pen, crack, now.rain?.crack == at or now.aimed == at, now.seconds)
   }
 
   if now.rain is some(rain) { rainfall.draw_downpour(pen, scene.game.cave, rain) }

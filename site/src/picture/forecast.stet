@@ -1,0 +1,28 @@
+// What a rain would do, for the cloud that the player is pointing at.
+import browser
+import ../rules/game { Game }
+import ../shapes/channels { Channel, foot, root }
+import ../shapes/geometry { along }
+import ./brush { Pen, draw_dashes, draw_disc, draw_label, draw_line, fill_shape }
+import ./rainfall { Rainfall }
+import ./stones
+
+pub fn draw_forecast(pen: Pen, game: Game, ways: [Channel], rain: Rainfall, label_size: F64) {
+  for at, junction in game.cave.junctions {
+    :formation(stone) = junction.feature else continue
+    if rain.flow.shares[at].kept == 0 { continue }
+    draw_dashes(pen, [root(stone), foot(stone)], "#9fe2f7", 0.1, [0.1, 0.5])
+    pen.fill_style = "#8fdcf799"
+    for part in stones.outlines(stone, F64(game.deposits[at] + 1)) { fill_shape(pen, part) }
+  }
+
+  for channel in ways {
+    units = rain.load(game.cave, channel.source)
+    if units == 0 { continue }
+    draw_line(pen, channel.line, "#6cc8ea40", 0.7)
+    draw_line(pen, channel.line, "#b5ecff", 0.28)
+    middle = along(channel.line, 0.35)
+    draw_disc(pen, middle, 0.46 * label_size, "#b5ecff")
+    draw_label(pen, "{units}", middle, 0.64 * label_size, "#0b2a3c")
+  }
+}
