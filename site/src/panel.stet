@@ -17,6 +17,7 @@ fn commentary() -> Text {
     return "A thousand years of rain run down crack {crack + 1}…"
   }
 
+  if play.hint is some(hint) { return words.advice(hint) }
   if play.aimed is some(crack) { return words.forecast(play.game, crack) }
   "Press a cloud to make it rain. The number over a spike counts the drips that it still needs."
 }
@@ -32,7 +33,13 @@ view News() {
         }
         :bats_shut_in => {
           <h3>"The bats are shut in"</h3>
-          <p>"No open cells join their roost to the sky. Undo a rain to let them out."</p>
+          <p>
+            if play.hint is some(hint) {
+              {words.advice(hint)}
+            } else {
+              "No open cells join their roost to the sky. Undo a rain to let them out."
+            }
+          </p>
         }
       }
     </div>
@@ -52,6 +59,9 @@ view Controls() {
     </button>
     <button disabled={is_untouched} on.click={play.restart()}>
       <Icon name={icons.rotate_ccw}/>"Restart"
+    </button>
+    <button disabled={play.outcome == :won} on.click={play.ask_for_hint()}>
+      <Icon name={icons.lightbulb}/>"Hint"
     </button>
   </div>
 }

@@ -2,6 +2,7 @@
 import ./caves/catalog { levels }
 import ./motion
 import ./rules/game { Game, replay }
+import ./rules/solver { Hint }
 
 const rows_per_second = 10.0
 
@@ -12,6 +13,8 @@ pub var game = Game(levels[0].cave)
 // the cave as it stood when the rain began.
 pub var falling: Int? = none
 pub var depth = 0.0
+
+pub var hint: Hint? = none
 
 // The cloud that has the pointer or the focus.
 var pointed: Int? = none
@@ -27,7 +30,13 @@ pub live moves: List<Int> = if @falling is some(crack) {
 }
 
 // The crack whose forecast is showing.
-pub live aimed = if @falling is none and @outcome == :growing { @pointed } else { none }
+pub live aimed = crack_to_forecast()
+
+fn crack_to_forecast() -> Int? {
+  if @falling is not none or @outcome != :growing { return none }
+  if @pointed is none and @hint is some(:rain_on(crack, _)) { return crack }
+  @pointed
+}
 
 pub fn point_at(crack: Int) { @pointed = crack }
 
@@ -39,6 +48,7 @@ pub fn rain(crack: Int) {
   // Someone who's in a hurry needn't wait for the last rain.
   finish_rain()
   if @outcome != :growing { return }
+  @hint = none
   @falling = crack
   @depth = -4.0
   if motion.is_reduced { finish_rain() }
@@ -60,6 +70,12 @@ fn finish_rain() {
   if @falling.take() is some(crack) { @game.rain(crack) }
 }
 
+pub fn ask_for_hint() {
+  finish_rain()
+  @pointed = none
+  @hint = solver.advise(@game)
+}
+
 pub fn undo() { rewind_to(max(@moves.size - 1, 0)) }
 
 pub fn restart() { rewind_to(0) }
@@ -67,4 +83,5 @@ pub fn restart() { rewind_to(0) }
 fn rewind_to(rains: Int) {
   @game = replay(@level.cave, @moves[..rains])
   @falling = none
+  @hint = none
 }

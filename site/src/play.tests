@@ -46,3 +46,25 @@ test "with reduced motion, a rain is over at once" {
   tab.click(cloud(1))
   expect figures(tab).ends_with("3 | 2 | 1")
 }
+
+test "a hint names the next rain, and goes once it's out of date" {
+  tab = open_page()
+  tab.click("Hint")
+  expect news(tab) == "Try crack 1. You can win in 3 rains from here."
+  tab.click(cloud(1))
+  tab.click("Hint")
+  expect news(tab) == "Try crack 1. You can win in 2 rains from here."
+  tab.click("Undo")
+  expect news(tab).starts_with("Press a cloud")
+}
+
+test "a hint says how far back a lost cave could still be won" {
+  tab = open_page()
+  rain_on(tab, [3, 3, 1])
+  tab.click("Hint")
+  expect news(tab) == "This cave can't be won from here. Undo 2 rains."
+  rain_on(tab, [3])
+  expect news(tab).ends_with("Undo a rain to let them out.")
+  tab.click("Hint")
+  expect news(tab).ends_with("Undo 3 rains.")
+}

@@ -1,5 +1,6 @@
 // The sentences that the page makes from a game.
 import ./rules/game { Game }
+import ./rules/solver { Hint }
 
 const years_per_rain = 1000
 
@@ -25,6 +26,13 @@ pub fn forecast(game: Game, crack: Int) -> Text {
   (brought, drained) = (after.rained - game.rained, after.drained - game.drained)
   warning = if after.outcome() == :bats_shut_in { " It would shut the bats in!" } else { "" }
   "Crack {crack + 1} brings {units(brought)}: {brought - drained} for the stones, and {drained} for the river.{warning}"
+}
+
+pub fn advice(hint: Hint) -> Text {
+  match hint {
+    :rain_on(crack, to_go) => "Try crack {crack + 1}. You can win in {rains(to_go)} from here."
+    :go_back(count) => "This cave can't be won from here. Undo {rains(count)}."
+  }
 }
 
 // What the picture shows, for someone who can't see it.

@@ -1,5 +1,5 @@
 // Looks ahead, for hints and to check each cave's par.
-import ./game { Game }
+import ./game { Game, replay }
 
 // Gives the fewest further rains that win, or none if no rains do.
 pub fn solve(start: Game) -> List<Int>? {
@@ -21,4 +21,17 @@ pub fn solve(start: Game) -> List<Int>? {
   }
 
   none
+}
+
+pub type Hint = rain_on(crack: Int, rains_to_go: Int) | go_back(rains: Int)
+
+// Gives the next rain of a quickest win, or else how far back a win was last possible.
+pub fn advise(game: Game) -> Hint? {
+  if solve(game) is some(moves) { return :rain_on(try moves.first(), moves.size) }
+
+  // Every cave can be won from its start, so that long search is left out.
+  var kept = game.moves.size - 1
+  while kept > 0 and solve(replay(game.cave, game.moves[..kept])) is none { kept -= 1 }
+
+  :go_back(game.moves.size - kept)
 }

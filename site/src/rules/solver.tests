@@ -1,4 +1,3 @@
-import ./game { replay }
 import ./samples { sample, sample_survey }
 import ./survey
 
