@@ -12,3 +12,6 @@
 }
 
 body { background: var(--night) }
+
+dialog header { display: flex; flex-direction: row; align-items: center; justify-content: space-between }
+dialog h2 { font-size: 1.6rem; font-weight: 400 }

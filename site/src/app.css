@@ -4,11 +4,20 @@ main {
   min-height: 100dvh;
 }
 
-header { grid-area: head; display: grid; gap: 0.75rem; padding: 1.25rem 1.25rem 0.75rem }
+header {
+  grid-area: head;
+  display: grid;
+  grid-template-columns: 1fr auto;
+  align-items: center;
+  gap: 0.75rem 0.5rem;
+  padding: 1rem 1.25rem 0.75rem;
+}
+
+hgroup { grid-column: 1 }
 h1 { color: var(--gold); font-size: 1.15rem; font-style: italic; font-weight: 400 }
-h2 { font-size: 2rem; font-weight: 400; line-height: 1.1 }
+h2 { font-size: 1.7rem; font-weight: 400; line-height: 1.1 }
 hgroup p { font-size: 0.72rem; letter-spacing: 0.12em; text-transform: uppercase }
-.lesson { min-height: 4lh; color: #cfd0dc }
+.lesson { grid-column: 1 / -1; min-height: 4lh; color: #cfd0dc }
 
 @media (max-width: 52rem) {
   main { grid-template: "head" auto "stage" min(112vw, 70dvh) "panel" 1fr / minmax(0, 1fr) }

@@ -43,3 +43,8 @@ pub fn rain_on(tab: BrowserTab, cracks: [Int]) {
 pub fn figures(tab: BrowserTab) -> Text { tab.texts(css(".panel dd")).join(" | ") }
 
 pub fn news(tab: BrowserTab) -> Text { tab.texts(css(".news [role=status]")).join("") }
+
+pub fn choose_cave(tab: BrowserTab, number: Int) {
+  tab.click("Caves")
+  tab.click(css(".caves button:nth-child({number})"))
+}

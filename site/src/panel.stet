@@ -1,5 +1,6 @@
 // What stands beside the cave: the news, the controls and the figures.
 import icons { Icon }
+import ./caves/catalog { levels }
 import ./play
 import ./words
 
@@ -43,7 +44,19 @@ view News() {
         }
       }
     </div>
+    if play.outcome == :won { <Onward/> }
   </div>
+}
+
+view Onward() {
+  if play.level_number + 1 < levels.size {
+    <button class="primary" autofocus on.click={play.enter(play.level_number + 1)}>
+      "Next cave"
+    </button>
+  } else {
+    won = levels.count(level => play.best.has(level.id))
+    <p class="gold">"That was the last cave. You've won {won} of {levels.size}."</p>
+  }
 }
 
 view Controls() {

@@ -1,13 +1,19 @@
 // The game in progress, and all that the player can do to it.
+import storage
 import ./caves/catalog { levels }
 import ./motion
+import ./progress { Progress }
 import ./rules/game { Game, replay }
 import ./rules/solver { Hint }
 
 const rows_per_second = 10.0
 
-pub var level_number = 0
-pub var game = Game(levels[0].cave)
+live saved = storage.slot("progress", Progress {})
+
+// These start from what was saved, but don't follow it, so that another tab can't change the cave
+// under the player's hand.
+pub var level_number: Int = levels.find_where(it => it.id == @saved.value.current) else 0
+pub var game = saved_game(@level_number)
 
 // The crack that a rain is going down, and the row that it has reached. Until it ends, `game` is
 // the cave as it stood when the rain began.
@@ -20,6 +26,7 @@ pub var hint: Hint? = none
 var pointed: Int? = none
 
 pub live level = levels[@level_number]
+pub live best = @saved.value.best
 pub live outcome = @game.outcome()
 
 // The rains so far, including one that's still falling.
@@ -51,6 +58,7 @@ pub fn rain(crack: Int) {
   @hint = none
   @falling = crack
   @depth = -4.0
+  save()
   if motion.is_reduced { finish_rain() }
 }
 
@@ -80,8 +88,32 @@ pub fn undo() { rewind_to(max(@moves.size - 1, 0)) }
 
 pub fn restart() { rewind_to(0) }
 
-fn rewind_to(rains: Int) {
-  @game = replay(@level.cave, @moves[..rains])
+fn rewind_to(rains: Int) { take_up(replay(@level.cave, @moves[..rains])) }
+
+pub fn enter(number: Int) {
+  @level_number = number
+  @pointed = none
+  take_up(saved_game(number))
+}
+
+fn take_up(take next: Game) {
+  @game = next
   @falling = none
   @hint = none
+  save()
+}
+
+fn saved_game(number: Int) -> Game {
+  replay(levels[number].cave, @saved.value.moves.get(levels[number].id) else [])
+}
+
+// A rain is saved as it begins, so that leaving in the middle of one loses nothing.
+fn save() {
+  id = @level.id
+  settled = replay(@level.cave, @moves)
+  @saved.change(it => {
+    it.current = id
+    it.moves[id] = settled.moves
+    if settled.outcome() == :won { it.record_win(id, settled.moves.size) }
+  })
 }

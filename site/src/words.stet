@@ -20,6 +20,11 @@ pub fn verdict(rain_count: Int, par: Int) -> Text {
   "It took {years(rain_count)} years, and the bats fly free. {comparison}"
 }
 
+pub fn standing(best: Int?, par: Int) -> Text {
+  count = best else return "Not won yet"
+  if count <= par { "★ Perfect in {rains(count)}" } else { "Won in {rains(count)}" }
+}
+
 pub fn forecast(game: Game, crack: Int) -> Text {
   var after = copy game
   after.rain(crack)

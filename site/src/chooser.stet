@@ -1,0 +1,51 @@
+// The list of caves.
+import browser
+import icons { Icon }
+import widgets/dialog
+import ./caves/catalog { Level, levels }
+import ./picture/backdrop { draw_backdrop }
+import ./picture/brush { fresh_pen }
+import ./picture/stones { draw_stone }
+import ./play
+import ./shapes/frame { fit }
+import ./words
+
+pub view Chooser(on.close) {
+  <dialog.Dialog class="chooser" aria-label="Caves" on.close={on.close()}>
+    <header>
+      <h2>"Choose a cave"</h2>
+      <button class="ghost icon" aria-label="Close" on.click={on.close()}>
+        <Icon name={icons.x}/>
+      </button>
+    </header>
+    <div class="caves">
+      for number, level in levels {
+        best = play.best.get(level.id)
+        <button
+          class="plain"
+          aria-current={number == play.level_number}
+          autofocus={number == play.level_number}
+          on.click={
+            play.enter(number)
+            on.close()
+          }
+        >
+          <canvas aria-hidden="true" on.mount={draw_thumbnail(element, level)}></canvas>
+          <strong>"{number + 1}. {level.title}"</strong>
+          <small class.won={best is not none}>{words.standing(best, level.par)}</small>
+        </button>
+      }
+    </div>
+  </dialog.Dialog>
+}
+
+fn draw_thumbnail(canvas: HTMLCanvasElement, level: Level) {
+  framing = fit(level.cave, 200.0, 140.0)
+  pen = fresh_pen(canvas, framing) else return
+  draw_backdrop(pen, level.cave, framing)
+  for junction in level.cave.junctions {
+    :formation(stone) = junction.feature else continue
+    is_grown = stone.is_marked and play.best.has(level.id)
+    draw_stone(pen, stone, if is_grown { F64(junction.capacity()) } else { 0.0 })
+  }
+}
