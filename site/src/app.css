@@ -13,6 +13,7 @@ header {
   padding: 1rem 1.25rem 0.75rem;
 }
 
+.tools { display: flex; justify-content: end }
 hgroup { grid-column: 1 }
 h1 { color: var(--gold); font-size: 1.15rem; font-style: italic; font-weight: 400 }
 h2 { font-size: 1.7rem; font-weight: 400; line-height: 1.1 }

@@ -1,16 +1,43 @@
 import icons { Icon }
+import widgets/shortcuts
 import ./caves/catalog { levels }
 import ./chooser { Chooser }
+import ./help { Help }
+import ./keys { Request }
 import ./panel { Panel }
 import ./play
 import ./stage { Stage }
 
 var is_choosing = false
+var shows_help = false
+var listener = shortcuts.Listener()
+
+fn carry_out(request: Request) {
+  match request {
+    :rain(crack) => play.rain(crack)
+    :undo => play.undo()
+    :restart => play.restart()
+    :hint => play.ask_for_hint()
+    :choose => @is_choosing = true
+    :help => @shows_help = true
+  }
+}
+
+fn press_key(event: KeyEvent) {
+  // A key that's held a little too long shouldn't pour many rains.
+  if event.repeat { return }
+  if @listener.press(event, keys.commands) is some(request) { carry_out(request) }
+}
 
 view Page() {
-  <main class="dark">
+  <main class="dark" on.keydown={press_key(event)}>
     <header>
       <h1>"When the Stones Meet"</h1>
+      <div class="tools">
+        <button class="ghost icon" aria-label="How to play" on.click={@shows_help = true}>
+          <Icon name={icons.circle_question_mark}/>
+        </button>
+      </div>
       <hgroup>
         <p>"Cave {play.level_number + 1} of {levels.size}"</p>
         <h2>{play.level.title}</h2>
@@ -20,6 +47,7 @@ view Page() {
     </header>
     <Stage/>
     <Panel/>
+    if @shows_help { <Help on.close={@shows_help = false}/> }
     if @is_choosing { <Chooser on.close={@is_choosing = false}/> }
   </main>
 }

@@ -40,3 +40,31 @@ test "the page fits a phone" {
   expect news(tab).starts_with("The stones have met")
   expect not tab.overflows_horizontally(css("html"))
 }
+
+test "keys play the game, apart from a crack that isn't there, a held key, or one after the end" {
+  tab = open_page()
+  for key in ["2", "r", "4", "3", "u"] { tab.press(key) }
+  tab.key_down("1")
+  tab.key_repeat("1")
+  tab.key_up("1")
+  tab.press("h")
+  expect news(tab) == "Try crack 1. You can win in 2 rains from here."
+  for key in ["1", "1", "2", "2"] { tab.press(key) }
+  wait(6s)
+  expect figures(tab) == "2 of 2 | Open | 3,000 | 3,000 | 9 | 6 | 3"
+  expect tab.is_focused("Next cave")
+}
+
+test "no rain falls while the rules are open" {
+  tab = open_page()
+  tab.click("How to play")
+  expect tab.is_visible("Rain, stone and bats")
+  tab.press("1")
+  tab.press("escape")
+  expect not tab.is_visible("Rain, stone and bats") and tab.is_disabled("Undo")
+}
+
+test "the page survives random use" {
+  set_time_limit(120s)
+  open_page().run_random_steps(60)
+}

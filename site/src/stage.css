@@ -27,3 +27,8 @@ canvas {
 }
 
 .cloud[aria-disabled="true"] { cursor: not-allowed }
+
+/* In a short window the panel scrolls, and the whole cave stays in sight. */
+@media (width > 52rem) {
+  .stage { position: sticky; top: 0; height: 100dvh }
+}

@@ -1,0 +1,3 @@
+.help { width: 40rem; max-width: calc(100vw - 1.5rem) }
+ul { display: grid; gap: 0.5rem; padding: 0; list-style: none }
+strong { color: var(--gold) }
