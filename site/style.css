@@ -11,7 +11,9 @@
   --alarm: #ff9c8a;
 }
 
-body { background: var(--night) }
+body, main { background: var(--night) }
+dialog { background: #1a1c2a }
+h1, h2, h3 { font-family: var(--font-heading) }
 
 dialog header { display: flex; flex-direction: row; align-items: center; justify-content: space-between }
 dialog h2 { font-size: 1.6rem; font-weight: 400 }

@@ -15,7 +15,7 @@ header {
 
 .tools { display: flex; justify-content: end }
 hgroup { grid-column: 1 }
-h1 { color: var(--gold); font-size: 1.15rem; font-style: italic; font-weight: 400 }
+h1 { margin: 0; color: var(--gold); font-size: 1.4rem; font-style: italic; font-weight: 400 }
 h2 { font-size: 1.7rem; font-weight: 400; line-height: 1.1 }
 hgroup p { font-size: 0.72rem; letter-spacing: 0.12em; text-transform: uppercase }
 .lesson { grid-column: 1 / -1; min-height: 4lh; color: #cfd0dc }

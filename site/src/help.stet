@@ -18,7 +18,7 @@ pub view Help(on.close) {
         "Each grain in a cloud is a unit of mineral. Point at a cloud to see where its units would go."
       </Rule>
       <Rule name="Drips.">
-        "A spike keeps one unit of each rain that reaches it, and it and its mound each grow a cell. The rest overflows down the blue channel, until it's spent or drains into the river."
+        "A spike keeps one unit of each rain that reaches it, which adds a cell to the spike and a cell to its mound. The rest overflows down the blue channel, until it's spent or drains into the river."
       </Rule>
       <Rule name="Columns.">
         "A column keeps nothing. From the next rain on, it turns all the water into its dashed channel."

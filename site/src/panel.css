@@ -20,6 +20,7 @@
   transition: background 0.5s, border-color 0.5s;
 }
 
+.news p { text-wrap: balance }
 .news h3 { font-size: 1.35rem }
 .news.won { border-color: var(--gold); background: #2b2416 }
 .news.won h3, .gold { color: var(--gold) }
@@ -42,6 +43,21 @@ dd { font: 1.5rem/1.25 var(--font-heading); font-variant-numeric: lining-nums }
 .ledger div::before { position: absolute; top: 0.3rem; left: -0.3rem; color: var(--muted-foreground) }
 .ledger div:nth-child(2)::before { content: "=" }
 .ledger div:nth-child(3)::before { content: "+" }
+
+.legend {
+  display: grid;
+  gap: 0.3rem;
+  margin: auto 0 0;
+  padding: 0;
+  color: var(--muted-foreground);
+  font-size: 0.8rem;
+}
+
+.legend li { display: flex; align-items: center; gap: 0.75rem }
+.legend li::before { content: ""; width: 2rem; border-top: var(--line) }
+.legend .flowing { --line: 3px solid var(--water) }
+.legend .waiting { --line: 2px dashed #dcc9a8 }
+.legend .flight { --line: 3px dotted var(--bat) }
 
 @media (max-width: 52rem) {
   .panel { padding-top: 0.75rem }

@@ -10,6 +10,7 @@ pub view Panel() {
     <Controls/>
     <Goals/>
     <Ledger/>
+    <Legend/>
   </section>
 }
 
@@ -105,4 +106,12 @@ view Ledger() {
     <div><dt>"in stone"</dt><dd>"{play.game.deposits.sum()}"</dd></div>
     <div><dt>"to the river"</dt><dd>"{play.game.drained}"</dd></div>
   </dl>
+}
+
+view Legend() {
+  <ul class="legend" aria-label="Lines in the picture">
+    <li class="flowing">"Where water goes now"</li>
+    <li class="waiting">"Where a column would turn it"</li>
+    <li class="flight">"The bats' way out"</li>
+  </ul>
 }

@@ -48,12 +48,15 @@ fn draw_flight(pen: Pen, way: [Point], count: Int, seconds: F64) {
   underground = F64(way.size) / 4.0
   whole = underground + 14.0
   for bat in 0..count {
-    flown = (seconds * cells_per_second + whole * (F64(bat) + 0.4) / F64(count)).floor_mod(whole)
+    flown = (
+      seconds * cells_per_second + whole * (F64(bat) + scatter(bat, 53)) / F64(count)
+    ).floor_mod(whole)
     climb = max(flown - underground, 0.0)
     veer = mix(-0.09, 0.09, scatter(bat, 51)) * climb * climb
     at = along(way, flown / underground)
       .moved(veer, 0.15 * (flown * 1.7 + F64(bat)).sin() - 0.5 * climb)
-    draw_flier(pen, at, 1.0 - (climb / 14.0).powi(3), (seconds * 15.0 + F64(bat) * 2.0).sin())
+    size = mix(0.65, 1.0, scatter(bat, 52)) * (1.0 - (climb / 14.0).powi(3))
+    draw_flier(pen, at, size, (seconds * 15.0 + F64(bat) * 2.0).sin())
   }
 }
 
