@@ -31,7 +31,6 @@ pub fn steps_from(start: Cell, open: Set<Cell>) -> Map<Cell, Size> {
   steps[start] = 0
   var queue: List<Cell> = [start], done = 0
   while done < queue.size {
-    invariant steps.has(start) and leads_back(steps, start, open)
     invariant every other: Cell { steps.has(other) == queue.has(other) }
     invariant every at in 0..done { is_explored(queue[at], steps, open) }
 
@@ -123,6 +122,7 @@ fn step_nearer(cell: Cell, steps: Map<Cell, Size>) -> Cell {
     if steps.get(next) is some(there) and there < here { return next }
   }
 
+  // One of the neighbors is nearer, so the loop has returned.
   prove false
   never
 }

@@ -29,6 +29,11 @@ pub data Junction { name: Text, feature: Feature, first: Size, second: Size }
 
 // How many units can be left here in all.
 pub fn Junction.capacity(self) -> Int {
+  // That many units bring a spike and its mound just to touch.
+  claim if @feature is :formation(stone) {
+    stone.top + stone.head_start + result == stone.floor() - stone.head_start - result
+  }
+
   match @feature {
     :formation(formation) => formation.half_height - formation.head_start
     :fork(_) => 0

@@ -45,11 +45,11 @@ pub fn Game.forecast(self, crack: Int) -> Flow {
 
 pub fn Game.rain(edit self, crack: Int) {
   require 0 <= crack < @cave.cracks.size
-  spec foreseen = old @forecast(crack)
+  spec foreseen = water.trace_flow(old @cave, old @deposits, (old @cave).cracks[crack])
   claim identical(@cave, old @cave) and @moves == old @moves + [crack]
   claim @rained == old @rained + @cave.cracks[crack].units
 
-  // The rain does just what was forecast for the cave as it stood.
+  // The rain does just what the water does in the cave as it stood.
   claim @drained == old @drained + foreseen.drained
   claim every at in 0..@deposits.size {
     @deposits[at] == (old @deposits)[at] + foreseen.shares[at].kept

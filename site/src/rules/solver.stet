@@ -31,7 +31,7 @@ pub fn advise(game: Game) -> Hint? {
 
   // Every cave can be won from its start, so that long search is left out.
   var kept = game.moves.size - 1
-  while kept > 0 and solve(replay(game.cave, game.moves[..kept])) is none { kept -= 1 }
+  while kept > 0 and solve(replay(copy game.cave, game.moves[..kept])) is none { kept -= 1 }
 
   :go_back(game.moves.size - kept)
 }
