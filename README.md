@@ -39,6 +39,7 @@ These hold for any cave and any rains, for calls that return. The claims are in 
 - That the rules agree with a second, plain version of them, on generated rains in three caves.
 - The picture: every cave's walls and channels, and, by reading pixels in the first cave, the stones, the forecast and the bats' way.
 - The page: its figures, words and keys, interrupted rains, saving, damaged or full storage, and two tabs. If two tabs play the same cave, the one that moved last is saved.
+- Which notes a rain plays. Nobody has checked them by ear.
 
 ## The code
 

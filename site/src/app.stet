@@ -6,6 +6,7 @@ import ./help { Help }
 import ./keys { Request }
 import ./panel { Panel }
 import ./play
+import ./sound
 import ./stage { Stage }
 
 var is_choosing = false
@@ -34,6 +35,14 @@ view Page() {
     <header>
       <h1>"When the Stones Meet"</h1>
       <div class="tools">
+        <button
+          class="ghost icon"
+          aria-label="Sound"
+          aria-pressed={sound.is_on}
+          on.click={sound.toggle()}
+        >
+          <Icon name={if sound.is_on { icons.volume_2 } else { icons.volume_x }}/>
+        </button>
         <button class="ghost icon" aria-label="How to play" on.click={@shows_help = true}>
           <Icon name={icons.circle_question_mark}/>
         </button>

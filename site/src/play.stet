@@ -5,6 +5,7 @@ import ./motion
 import ./progress { Progress }
 import ./rules/game { Game, replay }
 import ./rules/solver { Hint }
+import ./sound
 
 const rows_per_second = 10.0
 
@@ -68,7 +69,9 @@ task let_rain_fall {
   var last_frame = await Window.next_frame()
   loop {
     now = await Window.next_frame()
-    @depth += rows_per_second * (now - last_frame) / 1000.0
+    deeper = @depth + rows_per_second * (now - last_frame) / 1000.0
+    if @falling is some(crack) { sound.accompany(@game, crack, @depth, deeper) }
+    @depth = deeper
     last_frame = now
     if @depth > F64(@level.cave.height + 5) { finish_rain() }
   }

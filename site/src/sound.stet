@@ -1,0 +1,56 @@
+// The notes that the stones give as a rain reaches them.
+import browser
+import storage
+import ./rules/game { Game }
+
+// These are semitones of a pentatonic scale, so any stones sound well together.
+const scale = [0, 2, 4, 7, 9]
+const lowest_pitch = 196.0
+
+data Note { pitch: F64, seconds: F64 }
+
+live preference = storage.slot("sound", true)
+pub live is_on = @preference.value
+
+// A browser allows sound only after a click or a key press, so this is made for the first note.
+var audio: AudioContext? = none
+
+pub fn toggle() { @preference.set(not @is_on) }
+
+// Sounds the stones that a rain grows as it passes from one row to another.
+pub fn accompany(game: Game, crack: Int, from: F64, to: F64) {
+  if not @is_on { return }
+  for note in notes_between(game, crack, from, to) { ring(note) }
+}
+
+// Deeper stones have lower notes, and one that becomes a column rings on.
+fn notes_between(game: Game, crack: Int, from: F64, to: F64) -> List<Note> {
+  var notes = List<Note>()
+  for at, share in game.forecast(crack).shares {
+    :formation(stone) = game.cave.junctions[at].feature else continue
+    if share.kept == 0 or not from < F64(stone.floor()) <= to { continue }
+    degree = game.cave.junctions.size - 1 - at
+    semitones = 12 * (degree / scale.size) + scale[degree % scale.size]
+    seconds = if game.units_needed(at) == 1 { 3.0 } else { 0.6 }
+    notes.push(Note { pitch: lowest_pitch * (F64(semitones) / 12.0).exp2(), seconds })
+  }
+
+  notes
+}
+
+fn ring(note: Note) {
+  if @audio is none and window.supports("AudioContext") { @audio = AudioContext() }
+  context = @audio else return
+  now = context.current_time
+  for (overtone, loudness) in [(1.0, 0.09), (4.0, 0.015)] {
+    tone = OscillatorNode(context, frequency: note.pitch * overtone)
+    volume = GainNode(context)
+    volume.gain.set_value_at_time(0.0, now)
+    volume.gain.linear_ramp_to_value_at_time(loudness, now + 0.008)
+    volume.gain.exponential_ramp_to_value_at_time(0.0001, now + note.seconds)
+    tone.connect(volume)
+    volume.connect(context.destination)
+    tone.start(now)
+    tone.stop(now + note.seconds)
+  }
+}
