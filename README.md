@@ -37,7 +37,7 @@ These hold for any cave and any rains, for calls that return. The claims are in 
 - Reading the caves from their maps, and that a fork's odd unit is drawn going left.
 - That each cave can be won in the number of rains that it states, and that the solver finds no quicker way. The solver and its hints aren't proved, and nor is it proved that the bats' passage is the shortest.
 - That the rules agree with a second, plain version of them, on generated rains in three caves.
-- The picture: every cave's walls and channels, and, by reading pixels in the first cave, the stones, the forecast and the bats' way.
+- The picture: every cave's walls and channels, and, by reading pixels in the first cave, the stones, their tags, the clouds, the forecast and the bats' way.
 - The page: its figures, words and keys, interrupted rains, saving, damaged or full storage, and two tabs. If two tabs play the same cave, the one that moved last is saved.
 - Which notes a rain plays. Nobody has checked them by ear.
 

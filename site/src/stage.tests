@@ -87,3 +87,31 @@ test "the forecast follows the focus, and warns of shutting the bats in" {
   tab.focus(cloud(1))
   expect news(tab).ends_with("for the river.")
 }
+
+// Which of some points are inked on the tag of the plain spike that hangs at `x` and `top`.
+fn tag_ink(tab: test_tabs.BrowserTab, x: F64, top: F64) -> List<Bool> {
+  List.filled_by(
+    20,
+    at => color_in_cave(tab, x + 0.325 + 0.1 * F64(at % 4), top - 0.925 + 0.1 * F64(at / 4)).r
+      > 140,
+  )
+}
+
+test "a spike's tag counts down the drips that it needs" {
+  tab = open_page()
+
+  // At this height a cell is just 20 pixels, so the same digit looks the same anywhere.
+  tab.resize(1280, 682)
+  wait(1s)
+  two = tag_ink(tab, 14.0, 16.0)
+  expect tag_ink(tab, 18.0, 5.0) != two
+  rain_on(tab, [2])
+  expect tag_ink(tab, 18.0, 5.0) == two
+}
+
+test "a cloud holds a grain for each of its units" {
+  tab = open_page()
+  (middle, expected) = each((8.5, 3), (15.5, 1))
+  places = [-1.36, -0.68, 0.0, 0.68, 1.36]
+  expect places.count(offset => color_in_cave(tab, middle + offset, -3.58).r > 220) == expected
+}
