@@ -4,13 +4,16 @@ import ./cave { Cell }
 // Cells that touch only at a corner don't count.
 spec fn share_a_side(a: Cell, b: Cell) -> Bool { (a.x - b.x).abs() + (a.y - b.y).abs() == 1 }
 
-// Whether open cells connect `from` to `to` all along this route.
-pub spec fn is_passage(route: [Cell], open: Set<Cell>, from: Cell, to: Cell) -> Bool {
+pub spec fn is_unbroken(route: [Cell], from: Cell, to: Cell) -> Bool {
   route.size > 0
     and route[0] == from
     and route[route.size - 1] == to
-    and (every at in 0..route.size { open.has(route[at]) })
     and (every at in 1..route.size { share_a_side(route[at - 1], route[at]) })
+}
+
+// Whether open cells connect `from` to `to` all along this route.
+pub spec fn is_passage(route: [Cell], open: Set<Cell>, from: Cell, to: Cell) -> Bool {
+  is_unbroken(route, from, to) and (every at in 0..route.size { open.has(route[at]) })
 }
 
 fn neighbors(cell: Cell) -> List<Cell> {

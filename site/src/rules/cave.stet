@@ -14,9 +14,28 @@ pub data Formation { x: Int, top: Int, half_height: Size, head_start: Size, is_m
 // The first row of rock under the mound.
 pub fn Formation.floor(self) -> Int { @top + 2 * @half_height }
 
+// A spike and its mound grow toward each other, so each cell between the roof and the floor turns
+// to stone when they're longer than its distance from the nearer of those.
+pub spec fn Formation.has_reached(self, cell: Cell, deposit: Int) -> Bool {
+  from_roof = cell.y - @top
+  from_floor = 2 * @half_height - 1 - from_roof
+  cell.x == @x and 0 <= min(from_roof, from_floor) < @head_start + deposit
+}
+
 // Whether the stone fills a cell, once `deposit` units have been left here. A unit adds one cell to
 // the spike and one to the mound.
 pub fn Formation.fills(self, cell: Cell, deposit: Size) -> Bool {
+  claim if @head_start + deposit <= @half_height { result == @has_reached(cell, deposit) }
+
+  // A column has no gap for a bat to slip through, and any other stone has one at its waist.
+  claim if cell.x == @x and cell.y == @top + @half_height {
+    result == (@head_start + deposit >= @half_height)
+  }
+
+  claim if @head_start + deposit == @half_height {
+    result == (cell.x == @x and @top <= cell.y < @top + 2 * @half_height)
+  }
+
   length = @head_start + deposit
   cell.x == @x and (@top <= cell.y < @top + length or @floor() - length <= cell.y < @floor())
 }

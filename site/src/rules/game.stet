@@ -1,6 +1,7 @@
 // A cave in play. A rain is the only thing that changes one.
 import ./bats
 import ./cave { Cave, Cell }
+import ./laws
 import ./water { Flow }
 
 pub type Outcome = growing | won | bats_shut_in
@@ -58,6 +59,11 @@ pub fn Game.rain(edit self, crack: Int) {
   // Stone never shrinks, and one rain adds no more than a unit to any of it.
   claim every at in 0..@deposits.size { 0 <= @deposits[at] - (old @deposits)[at] <= 1 }
 
+  // So a rain never opens a cell.
+  claim every cell: Cell {
+    if laws.is_open(cell, @cave, @deposits) { laws.is_open(cell, @cave, old @deposits) }
+  }
+
   // The rain that finishes a column isn't diverted by it.
   claim every at in 0..@deposits.size {
     if @deposits[at] != (old @deposits)[at] { foreseen.shares[at].second.units == 0 }
@@ -77,7 +83,7 @@ pub fn Game.units_needed(self, junction: Int) -> Int {
 
 // How many marked formations aren't columns yet.
 pub fn Game.columns_left(self) -> Int {
-  claim (result == 0) == @has_every_marked_column()
+  claim (result == 0) == laws.has_every_marked_column(@cave, @deposits)
 
   var left = 0
   for at, junction in @cave.junctions {
@@ -87,26 +93,8 @@ pub fn Game.columns_left(self) -> Int {
   left
 }
 
-spec fn Game.has_every_marked_column(self) -> Bool {
-  every at in 0..@deposits.size {
-    if @cave.junctions[at].feature is :formation(stone) and stone.is_marked {
-      stone.head_start + @deposits[at] == stone.half_height
-    }
-  }
-}
-
-spec fn Game.is_filled_by(self, at: Int, cell: Cell) -> Bool {
-  0 <= at < @deposits.size
-    and @cave.junctions[at].feature is :formation(stone)
-    and stone.fills(cell, @deposits[at])
-}
-
 pub fn Game.open_cells(self) -> Set<Cell> {
-  claim every cell: Cell {
-    result.has(cell)
-      == (@cave.hollow.has(cell)
-        and (every at in 0..@deposits.size { not @is_filled_by(at, cell) }))
-  }
+  claim every cell: Cell { result.has(cell) == laws.is_open(cell, @cave, @deposits) }
 
   var open = copy @cave.hollow
   open.retain(cell => not @is_stone(cell))
@@ -114,7 +102,7 @@ pub fn Game.open_cells(self) -> Set<Cell> {
 }
 
 fn Game.is_stone(self, cell: Cell) -> Bool {
-  claim result == (any at in 0..@deposits.size { @is_filled_by(at, cell) })
+  claim result == laws.is_stone(cell, @cave, @deposits)
 
   for at, junction in @cave.junctions {
     if junction.feature is :formation(stone) and stone.fills(cell, @deposits[at]) { return true }
@@ -125,16 +113,15 @@ fn Game.is_stone(self, cell: Cell) -> Bool {
 
 // The bats' way from their roost to the cave's mouth.
 pub fn Game.passage(self) -> List<Cell>? {
+  claim if result is some(route) { laws.is_way_out(route, @cave, @deposits) }
+  claim (result is none) == not laws.can_leave(@cave, @deposits)
+
   bats.find_passage(@open_cells(), @cave.roost, @cave.mouth)
 }
 
 pub fn Game.outcome(self) -> Outcome {
-  spec can_leave = any route: List<Cell> {
-    bats.is_passage(route, @open_cells(), @cave.roost, @cave.mouth)
-  }
-
-  claim (result == :bats_shut_in) == not can_leave
-  claim (result == :won) == (can_leave and @has_every_marked_column())
+  claim (result == :bats_shut_in) == not laws.can_leave(@cave, @deposits)
+  claim (result == :won) == laws.is_won(@cave, @deposits)
 
   if @passage() is none { :bats_shut_in } else if @columns_left() == 0 { :won } else { :growing }
 }
