@@ -20,14 +20,34 @@ pub type Game {
   claim @rained == @deposits.sum() + @drained
   // A spike never grows through its mound.
   claim every at in 0..@deposits.size { @deposits[at] <= @cave.junctions[at].capacity() }
+  // The stones are just what the rains in `moves` make of the untouched cave.
+  claim @deposits == laws.after_rains(@cave, laws.untouched(@cave), @moves)
+  claim every crack in @moves { 0 <= crack < @cave.cracks.size }
+  claim @rained == @moves.sum(crack => laws.units_down(@cave, crack))
+
+// Whether no rain has fallen after the game's end. The solver looks further than that.
+pub spec fn Game.is_fair(self) -> Bool { laws.may_play(@cave, laws.untouched(@cave), @moves) }
 
 pub fn Game.new(take cave: Cave) -> Game {
+  claim identical(result.cave.value, cave) and result.moves.is_empty()
+  claim result.rained == 0 and result.drained == 0
+  claim every deposit in result.deposits { deposit == 0 }
+
   deposits = List.filled(cave.junctions.size, Size(0))
   Game { cave: Frozen.of(cave), deposits }
 }
 
 // Plays saved moves again. It stops at one that names no crack, or that comes after the game's end.
 pub fn replay(take cave: Cave, moves: [Int]) -> Game {
+  claim identical(result.cave.value, cave) and result.is_fair()
+  claim result.moves.size <= moves.size and result.moves == moves[..result.moves.size]
+  claim if moves.get(result.moves.size) is some(next) {
+    not laws.may_rain(cave, result.deposits, next)
+  }
+
+  // A game that was really played comes back whole.
+  claim if laws.may_play(cave, laws.untouched(cave), moves) { result.moves == moves }
+
   var game = Game(cave)
   for crack in moves {
     if not 0 <= crack < game.cave.cracks.size or game.outcome() != :growing { break }
@@ -40,6 +60,19 @@ pub fn replay(take cave: Cave, moves: [Int]) -> Game {
 // Where a rain down this crack would go.
 pub fn Game.forecast(self, crack: Int) -> Flow {
   require 0 <= crack < @cave.cracks.size
+  claim result.shares.size == @deposits.size
+  claim result.shares.sum(share => share.kept) + result.drained == @cave.cracks[crack].units
+
+  // It shows the water that this crack sends through the cave as it stands.
+  claim every at, share in result.shares {
+    share.received() == laws.sent_to(at, at, @cave, @deposits, @cave.cracks[crack])
+      and water.is_divided(share, @cave.junctions[at], @deposits[at])
+  }
+
+  // The stones that it shows growing are the ones that would grow.
+  claim every at, share in result.shares {
+    @deposits[at] + share.kept == laws.after_rain(@cave, @deposits, crack)[at]
+  }
 
   water.trace_flow(@cave, @deposits, @cave.cracks[crack])
 }
@@ -55,6 +88,8 @@ pub fn Game.rain(edit self, crack: Int) {
   claim every at in 0..@deposits.size {
     @deposits[at] == (old @deposits)[at] + foreseen.shares[at].kept
   }
+
+  claim @deposits == laws.after_rain(@cave, old @deposits, crack)
 
   // Stone never shrinks, and one rain adds no more than a unit to any of it.
   claim every at in 0..@deposits.size { 0 <= @deposits[at] - (old @deposits)[at] <= 1 }

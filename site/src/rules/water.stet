@@ -1,6 +1,7 @@
 // Where one rain's mineral goes. Nothing here changes the cave, so all of a rain's water meets the
 // cave as it stood when the rain began.
 import ./cave { Cave, Crack, Junction }
+import ./laws
 
 pub data Stream { to: Size, units: Size }
 
@@ -67,6 +68,11 @@ pub fn trace_flow(cave: Cave, deposits: [Size], crack: Crack) -> Flow {
   }
 
   claim result.drained == inflow(cave.river(), crack, result.shares)
+  claim every at in 0..cave.junctions.size {
+    result.shares[at].received() == laws.sent_to(at, at, cave, deposits, crack)
+  }
+
+  claim result.drained == laws.sent_to(cave.river(), cave.river(), cave, deposits, crack)
 
   var waiting = List.filled(cave.river() + 1, 0), shares = List<Share>()
   waiting[crack.to] = crack.units
@@ -77,6 +83,9 @@ pub fn trace_flow(cave: Cave, deposits: [Size], crack: Crack) -> Flow {
     }
 
     invariant every later in at..=cave.river() { waiting[later] == inflow(later, crack, shares) }
+    invariant every later in at..=cave.river() {
+      waiting[later] == laws.sent_to(later, at, cave, deposits, crack)
+    }
 
     share = divide(junction, deposits[at], waiting[at])
     waiting[at] = 0
