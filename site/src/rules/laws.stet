@@ -102,6 +102,20 @@ pub spec fn may_play(cave: Cave, deposits: [Int], moves: [Int]) -> Bool {
   may_play(cave, deposits, earlier) and may_rain(cave, after_rains(cave, deposits, earlier), last)
 }
 
+pub spec fn wins(cave: Cave, deposits: [Int], moves: [Int]) -> Bool {
+  may_play(cave, deposits, moves) and is_won(cave, after_rains(cave, deposits, moves))
+}
+
+pub spec fn can_win(cave: Cave, deposits: [Int]) -> Bool {
+  any moves: List<Int> { wins(cave, deposits, moves) }
+}
+
+pub spec fn needs_at_least(rains: Int, cave: Cave, deposits: [Int]) -> Bool {
+  every moves: List<Int> {
+    if wins(cave, deposits, moves) { moves.size >= rains }
+  }
+}
+
 // Open cells only ever close, so bats that can leave now could leave all along.
 pub proof fn cells_only_close(cave: Cave, earlier: [Int], later: [Int]) {
   require has_no_less_stone(later, earlier)

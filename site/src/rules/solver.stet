@@ -1,26 +1,82 @@
 // Looks ahead, for hints and to check each cave's par.
+import ./cave { Cave }
 import ./game { Game, replay }
+import ./laws
+
+part proofs/solver
 
 // Gives the fewest further rains that win, or none if no rains do.
 pub fn solve(start: Game) -> List<Int>? {
-  var queue = Deque<Game>(), seen = Set.of([start.deposits])
-  queue.push_back(start)
-  while queue.pop_front() is some(game) {
-    // Stone never shrinks, so bats that can leave at the end could leave all along. That saves
-    // looking for their passage after every rain.
-    if game.columns_left() == 0 {
-      if game.outcome() == :won { return game.moves[start.moves.size..] }
-      continue
+  claim if result is some(moves) {
+    laws.wins(start.cave, start.deposits, moves)
+      and laws.needs_at_least(moves.size, start.cave, start.deposits)
+  }
+
+  claim if result is none { not laws.can_win(start.cave, start.deposits) }
+
+  // `layer` has a game for each state that takes just `rains` more rains to reach.
+  var layer: List<Game> = [start], seen = Set.of([start.deposits])
+  spec var rains = 0
+  while not layer.is_empty() {
+    invariant rains >= 0 and (every game in layer { is_reached(game, start, rains) })
+    invariant has_all_within(rains, seen, start)
+    invariant laws.needs_at_least(rains, start.cave, start.deposits)
+    invariant every state in seen { is_explored(state, start.cave, seen) or is_in(state, layer) }
+
+    spec earlier = seen
+    var deeper = List<Game>()
+    for at, game in layer {
+      invariant every next in deeper { is_reached(next, start, rains + 1) }
+      invariant every state in earlier {
+        seen.has(state) and (is_explored(state, start.cave, seen) or is_in(state, layer[at..]))
+      }
+
+      invariant every state in seen { earlier.has(state) or is_in(state, deeper) }
+
+      // Stone never shrinks, so bats that can leave at the end could leave all along. That saves
+      // looking for their passage after every rain.
+      if game.columns_left() == 0 {
+        if game.outcome() == :won { return game.moves[start.moves.size..] }
+        continue
+      }
+
+      found = explore(game, edit seen)
+      prove every next in found { is_reached(next, start, rains + 1) } by {
+        one_more_rain(start, game, next, rains)
+      }
+
+      deeper.append(found)
     }
 
-    for crack in 0..game.cave.cracks.size {
-      var next = copy game
-      next.rain(crack)
-      if seen.add(next.deposits) { queue.push_back(next) }
-    }
+    proof layer_is_done(start, earlier, seen, rains)
+    layer = deeper
+    spec rains += 1
+  }
+
+  prove every moves: List<Int> { not laws.wins(start.cave, start.deposits, moves) } by {
+    nothing_escapes(start, seen, moves)
   }
 
   none
+}
+
+// Tries a rain down each crack, and gives the games whose states hadn't been seen yet.
+fn explore(game: Game, edit seen: Set<List<Size>>) -> List<Game> {
+  claim every next in result { follows(next, game) }
+  claim every state in old seen { seen.has(state) }
+  claim every state in seen { (old seen).has(state) or is_in(state, result) }
+  claim every crack in 0..game.cave.cracks.size {
+    has_seen(seen, laws.after_rain(game.cave, game.deposits, crack))
+  }
+
+  var found = List<Game>()
+  for crack in 0..game.cave.cracks.size {
+    var next = copy game
+    next.rain(crack)
+    if seen.add(next.deposits) { found.push(next) }
+  }
+
+  found
 }
 
 pub type Hint = rain_on(crack: Int, rains_to_go: Int) | go_back(rains: Int)
