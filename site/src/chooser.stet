@@ -20,7 +20,7 @@ pub view Chooser(on.close) {
     </header>
     <div class="caves">
       for number, level in levels {
-        best = play.best.get(level.id)
+        best = play.progress.record_in(level)
         <button
           class="plain"
           aria-current={number == play.level_number}
@@ -45,7 +45,7 @@ fn draw_thumbnail(canvas: HTMLCanvasElement, level: Level) {
   draw_backdrop(pen, level.cave, framing)
   for junction in level.cave.junctions {
     :formation(stone) = junction.feature else continue
-    is_grown = stone.is_marked and play.best.has(level.id)
+    is_grown = stone.is_marked and play.progress.record_in(level) is not none
     draw_stone(pen, stone, if is_grown { F64(junction.capacity()) } else { 0.0 })
   }
 }

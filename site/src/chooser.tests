@@ -55,6 +55,16 @@ test "saved progress that makes no sense is played as far as it can be" {
   expect figures(tab) == "0 of 2 | Open | 0 | 3,000 | 0 | 0 | 0"
 }
 
+test "a saved record that no play could have set is ignored, and a real win replaces it" {
+  tab = open_page()
+  best = each("-4", "0", "2")
+  tab.store(:local, "progress", `{"best":{"turning-water":6,"first-drip":` + best + "}}")
+  tab.reload()
+  expect first_standings(tab) == ["Not won yet", "★ Perfect in 6 rains"]
+  rain_on(tab, [2, 1, 1, 1])
+  expect first_standings(tab) == ["Won in 4 rains", "★ Perfect in 6 rains"]
+}
+
 test "the game goes on when nothing can be saved" {
   tab = open_page()
   tab.set_storage_full(true)
@@ -82,4 +92,12 @@ test "the last cave has no next one" {
   expect news(tab).ends_with("You can win in 13 rains from here.")
   rain_on(tab, [1, 3, 3, 3, 2, 2, 2, 1, 4, 5, 5, 4, 4])
   expect tab.is_visible("That was the last cave. You've won 1 of 12.")
+}
+
+test "only real records of real caves count toward the total" {
+  tab = open_page()
+  tab.store(:local, "progress", `{"best":{"first-drip":-4,"ladder":9,"gone":5}}`)
+  choose_cave(tab, 12)
+  rain_on(tab, [1, 3, 3, 3, 2, 2, 2, 1, 4, 5, 5, 4, 4])
+  expect tab.is_visible("That was the last cave. You've won 2 of 12.")
 }

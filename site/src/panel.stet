@@ -55,7 +55,7 @@ view Onward() {
       "Next cave"
     </button>
   } else {
-    won = levels.count(level => play.best.has(level.id))
+    won = levels.count(level => play.progress.record_in(level) is not none)
     <p class="gold">"That was the last cave. You've won {won} of {levels.size}."</p>
   }
 }

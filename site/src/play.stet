@@ -27,7 +27,7 @@ pub var hint: Hint? = none
 var pointed: Int? = none
 
 pub live level = levels[@level_number]
-pub live best = @saved.value.best
+pub live progress = @saved.value
 pub live outcome = @game.outcome()
 
 // The rains so far, including one that's still falling.
@@ -112,11 +112,11 @@ fn saved_game(number: Int) -> Game {
 
 // A rain is saved as it begins, so that leaving in the middle of one loses nothing.
 fn save() {
-  id = @level.id
+  played = @level
   settled = replay(@level.cave, @moves)
   @saved.change(it => {
-    it.current = id
-    it.moves[id] = settled.moves
-    if settled.outcome() == :won { it.record_win(id, settled.moves.size) }
+    it.current = played.id
+    it.moves[played.id] = settled.moves
+    if settled.outcome() == :won { it.record_win(played, settled.moves.size) }
   })
 }
