@@ -7,6 +7,7 @@ import ./picture/backdrop { draw_backdrop }
 import ./picture/brush { fresh_pen }
 import ./picture/stones { draw_stone }
 import ./play
+import ./session
 import ./shapes/frame { fit }
 import ./words
 
@@ -20,7 +21,7 @@ pub view Chooser(on.close) {
     </header>
     <div class="caves">
       for number, level in levels {
-        best = play.progress.record_in(level)
+        best = session.progress.record_in(level)
         <button
           class="plain"
           aria-current={number == play.level_number}
@@ -45,7 +46,7 @@ fn draw_thumbnail(canvas: HTMLCanvasElement, level: Level) {
   draw_backdrop(pen, level.cave, framing)
   for junction in level.cave.junctions {
     :formation(stone) = junction.feature else continue
-    is_grown = stone.is_marked and play.progress.record_in(level) is not none
+    is_grown = stone.is_marked and session.progress.record_in(level) is not none
     draw_stone(pen, stone, if is_grown { F64(junction.capacity()) } else { 0.0 })
   }
 }

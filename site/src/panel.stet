@@ -2,6 +2,7 @@
 import icons { Icon }
 import ./caves/catalog { levels }
 import ./play
+import ./session
 import ./words
 
 pub view Panel() {
@@ -55,7 +56,7 @@ view Onward() {
       "Next cave"
     </button>
   } else {
-    won = levels.count(level => play.progress.record_in(level) is not none)
+    won = levels.count(level => session.progress.record_in(level) is not none)
     <p class="gold">"That was the last cave. You've won {won} of {levels.size}."</p>
   }
 }

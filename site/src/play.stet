@@ -1,41 +1,27 @@
 // The game in progress, and all that the player can do to it.
-import storage
+import ./attempt { Attempt }
 import ./caves/catalog { levels }
 import ./motion
-import ./progress { Progress }
-import ./rules/game { Game, replay }
 import ./rules/solver { Hint }
+import ./session { finish_rain }
 import ./sound
 
 const rows_per_second = 10.0
 
-live saved = storage.slot("progress", Progress {})
+pub live level_number = session.current.level_number
+pub live level = levels[@level_number]
+pub live game = session.current.game
+pub live falling = session.current.falling
+pub live moves = session.current.moves()
+pub live outcome = @game.outcome()
 
-// These start from what was saved, but don't follow it, so that another tab can't change the cave
-// under the player's hand.
-pub var level_number: Int = levels.find_where(it => it.id == @saved.value.current) else 0
-pub var game = saved_game(@level_number)
-
-// The crack that a rain is going down, and the row that it has reached. Until it ends, `game` is
-// the cave as it stood when the rain began.
-pub var falling: Int? = none
+// The row that a falling rain has reached.
 pub var depth = 0.0
 
 pub var hint: Hint? = none
 
 // The cloud that has the pointer or the focus.
 var pointed: Int? = none
-
-pub live level = levels[@level_number]
-pub live progress = @saved.value
-pub live outcome = @game.outcome()
-
-// The rains so far, including one that's still falling.
-pub live moves: List<Int> = if @falling is some(crack) {
-  @game.moves + [crack]
-} else {
-  @game.moves
-}
 
 // The crack whose forecast is showing.
 pub live aimed = crack_to_forecast()
@@ -53,13 +39,11 @@ pub fn point_away_from(crack: Int) {
 }
 
 pub fn rain(crack: Int) {
-  // Someone who's in a hurry needn't wait for the last rain.
   finish_rain()
-  if @outcome != :growing { return }
-  @hint = none
-  @falling = crack
+  var next = copy session.current
+  if not next.begin_rain(crack) { return }
+  take_up(next)
   @depth = -4.0
-  save()
   if motion.is_reduced { finish_rain() }
 }
 
@@ -77,46 +61,30 @@ task let_rain_fall {
   }
 }
 
-fn finish_rain() {
-  if @falling.take() is some(crack) { @game.rain(crack) }
-}
-
 pub fn ask_for_hint() {
   finish_rain()
   @pointed = none
   @hint = solver.advise(@game)
 }
 
-pub fn undo() { rewind_to(max(@moves.size - 1, 0)) }
+pub fn undo() {
+  var next = copy session.current
+  next.undo()
+  take_up(next)
+}
 
-pub fn restart() { rewind_to(0) }
-
-fn rewind_to(rains: Int) { take_up(replay(@level.cave, @moves[..rains])) }
+pub fn restart() {
+  var next = copy session.current
+  next.restart()
+  take_up(next)
+}
 
 pub fn enter(number: Int) {
-  @level_number = number
   @pointed = none
-  take_up(saved_game(number))
+  take_up(Attempt(session.progress, number))
 }
 
-fn take_up(take next: Game) {
-  @game = next
-  @falling = none
+fn take_up(next: Attempt) {
   @hint = none
-  save()
-}
-
-fn saved_game(number: Int) -> Game {
-  replay(levels[number].cave, @saved.value.moves.get(levels[number].id) else [])
-}
-
-// A rain is saved as it begins, so that leaving in the middle of one loses nothing.
-fn save() {
-  played = @level
-  settled = replay(@level.cave, @moves)
-  @saved.change(it => {
-    it.current = played.id
-    it.moves[played.id] = settled.moves
-    if settled.outcome() == :won { it.record_win(played, settled.moves.size) }
-  })
+  session.take_up(next)
 }

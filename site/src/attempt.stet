@@ -1,0 +1,127 @@
+// A visit to one cave: the rains that have ended there, and any that's still falling.
+import ./caves/catalog { Level, levels }
+import ./progress { Progress }
+import ./rules/game { Game, replay }
+import ./rules/laws
+
+// `falling` is the crack that a rain is going down. Until it ends, `game` is the cave as it stood
+// when the rain began.
+pub type Attempt {
+  pub readonly level_number: Int,
+  pub readonly game: Game,
+  pub readonly falling: Int? = none,
+}
+  claim 0 <= @level_number < levels.size and identical(@game.cave.value, levels[@level_number].cave)
+  // No rain is ever played after the game's end, so a replay of these rains leaves none out.
+  claim @game.is_fair()
+  claim if @falling is some(crack) { laws.may_rain(@game.cave, @game.deposits, crack) }
+
+// Takes up a cave where its saved rains left it.
+pub fn Attempt.new(progress: Progress, level_number: Int) -> Attempt {
+  require 0 <= level_number < levels.size
+  spec level = levels[level_number]
+  claim result.level_number == level_number and result.falling is none
+  claim if progress.moves.get(level.id) is none { result.game.moves.is_empty() }
+  claim if progress.moves.get(level.id) is some(saved) {
+    result.game.moves.size <= saved.size and result.game.moves == saved[..result.game.moves.size]
+  }
+
+  claim if progress.moves.get(level.id) is some(saved)
+      and laws.may_play(level.cave, laws.untouched(level.cave), saved) {
+    result.game.moves == saved
+  }
+
+  game = replay(levels[level_number].cave, progress.moves.get(levels[level_number].id) else [])
+  Attempt { level_number, game }
+}
+
+// The rains so far, including one that's still falling.
+pub fn Attempt.moves(self) -> List<Int> {
+  claim laws.may_play(@game.cave, laws.untouched(@game.cave), result)
+
+  if @falling is some(crack) { @game.moves + [crack] } else { @game.moves }
+}
+
+// The game as it will be once any falling rain has ended.
+fn Attempt.settled(self) -> Game {
+  claim identical(result.cave, @game.cave) and result.moves == @moves()
+
+  var game = copy @game
+  if @falling is some(crack) { game.rain(crack) }
+  game
+}
+
+pub fn Attempt.finish_rain(edit self) {
+  claim @level_number == old @level_number and @falling is none and @game.moves == old @moves()
+
+  if @falling.take() is some(crack) { @game.rain(crack) }
+}
+
+// Returns false if the game has ended. Someone who's in a hurry needn't wait for the last rain.
+pub fn Attempt.begin_rain(edit self, crack: Int) -> Bool {
+  require 0 <= crack < @game.cave.cracks.size
+  claim @level_number == old @level_number and @game.moves == old @moves()
+  claim result == laws.may_rain(@game.cave, @game.deposits, crack)
+  claim if result {
+    @falling == crack and @moves() == old @moves() + [crack]
+  } else {
+    @falling is none
+  }
+
+  @finish_rain()
+  if @game.outcome() != :growing { return false }
+  @falling = crack
+  true
+}
+
+// Takes back the last rain, even if it's still falling.
+pub fn Attempt.undo(edit self) {
+  spec before = old @moves()
+  claim @level_number == old @level_number and @falling is none
+  claim @game.moves == before[..max(before.size - 1, 0)]
+
+  moves = @moves()
+  @game = replay(levels[@level_number].cave, moves[..max(moves.size - 1, 0)])
+  @falling = none
+}
+
+pub fn Attempt.restart(edit self) {
+  claim @level_number == old @level_number and @moves().is_empty()
+
+  @game = Game(levels[@level_number].cave)
+  @falling = none
+}
+
+// A rain is saved as it begins, so that leaving in the middle of one loses nothing.
+pub fn Attempt.save_in(self, edit progress: Progress) {
+  spec level = levels[@level_number]
+  claim progress.current == level.id and progress.moves.get(level.id) == @moves()
+  claim every other: Text {
+    other == level.id
+      or (progress.moves.get(other) == (old progress).moves.get(other)
+        and progress.best.get(other) == (old progress).best.get(other))
+  }
+
+  // Only rains that really win set a record.
+  claim if laws.wins(level.cave, laws.untouched(level.cave), @moves()) {
+    progress.best.get(level.id)
+      == min(@moves().size, (old progress).record_in(level) else @moves().size)
+  } else {
+    identical(progress.best, (old progress).best)
+  }
+
+  (played, game) = (levels[@level_number], @settled())
+  progress.current = played.id
+  progress.moves[played.id] = game.moves
+  if game.outcome() == :won { progress.record_win(played, game.moves.size) }
+}
+
+// A reload gives back just the game that was saved, whatever else was in storage.
+pub fn survives_a_reload(attempt: Attempt, take progress: Progress) -> Bool {
+  claim result
+
+  attempt.save_in(edit progress)
+  (now, later) = (attempt.settled(), Attempt(progress, attempt.level_number).game)
+  (later.moves, later.deposits, later.rained, later.drained)
+    == (now.moves, now.deposits, now.rained, now.drained)
+}
