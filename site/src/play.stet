@@ -64,7 +64,7 @@ task let_rain_fall {
 pub fn ask_for_hint() {
   finish_rain()
   @pointed = none
-  @hint = solver.advise(@game)
+  @hint = solver.advise(session.current.game)
 }
 
 pub fn undo() {

@@ -83,11 +83,45 @@ pub type Hint = rain_on(crack: Int, rains_to_go: Int) | go_back(rains: Int)
 
 // Gives the next rain of a quickest win, or else how far back a win was last possible.
 pub fn advise(game: Game) -> Hint? {
+  proved require game.is_fair()
+  claim (result is none) == laws.is_won(game.cave, game.deposits)
+  claim if result is some(:rain_on(crack, to_go)) {
+    laws.needs_at_least(to_go, game.cave, game.deposits)
+      and (any moves: List<Int> {
+        laws.wins(game.cave, game.deposits, moves)
+          and moves.size == to_go
+          and moves.first() == crack
+      })
+  }
+
+  // Nobody is told to give up a game that could be won, or to undo more than they have to.
+  claim if result is some(:go_back(rains)) {
+    rains >= 1 and (every undone in 0..rains { not can_win_after_undoing(undone, game) })
+  }
+
+  claim if result is some(:go_back(rains)) and laws.can_win(game.cave, laws.untouched(game.cave)) {
+    can_win_after_undoing(rains, game)
+  }
+
   if solve(game) is some(moves) { return :rain_on(try moves.first(), moves.size) }
 
   // Every cave can be won from its start, so that long search is left out.
   var kept = game.moves.size - 1
-  while kept > 0 and solve(replay(copy game.cave, game.moves[..kept])) is none { kept -= 1 }
+  while kept > 0 and solve(replay(copy game.cave, game.moves[..kept])) is none {
+    // No shorter way back would do.
+    invariant kept < game.moves.size
+      and (every undone in 0..game.moves.size - kept { not can_win_after_undoing(undone, game) })
+
+    kept -= 1
+  }
 
   :go_back(game.moves.size - kept)
+}
+
+spec fn can_win_after_undoing(rains: Int, game: Game) -> Bool {
+  0 <= rains <= game.moves.size
+    and laws.can_win(
+      game.cave,
+      laws.after_rains(game.cave, laws.untouched(game.cave), game.moves[..game.moves.size - rains]),
+    )
 }

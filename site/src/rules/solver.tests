@@ -13,3 +13,9 @@ test "a game can be hopeless while the bats still have their way" {
   game = replay(survey.read_cave(rerouted), [1])
   expect game.outcome() == :growing and solve(game) is none
 }
+
+test "a hint goes back just to the last rain before the game was lost" {
+  expect advise(replay(sample, [0, 1])) == :go_back(1)
+  expect advise(replay(sample, [0])) == :rain_on(0, 1)
+  expect advise(replay(sample, [0, 0])) is none
+}
