@@ -27,10 +27,21 @@ test "the Squeeze shuts the bats in though neither of its twin stones is a colum
   expect game.outcome() == :bats_shut_in
 }
 
+fn expect_same_position(game: Game, model: Model) {
+  open = game.open_cells()
+  for y in 0..game.cave.height {
+    for x in 0..game.cave.width { expect open.has(Cell { x, y }) == model.is_open(x, y) }
+  }
+
+  expect game.outcome() == model.outcome()
+  expect game.passage()?.size == model.way_length()
+}
+
+// These rains go on past the game's end, as the solver's do.
 test "any rains leave the same cells, drain and outcome as the plain model" (presses: [u8; 16]) {
   set_time_limit(120s)
-  survey = each(parting_ways, squeeze, cathedral)
-  var game = Game(read_cave(survey)), model = Model(survey)
+  level = levels[each(0..levels.size)]
+  var game = Game(level.cave), model = Model(level.id)
   for press in presses[..Int(presses[15]) % 16] {
     crack = Int(press) % game.cave.cracks.size
     game.rain(crack)
@@ -38,10 +49,30 @@ test "any rains leave the same cells, drain and outcome as the plain model" (pre
     expect game.drained == model.drained
   }
 
-  open = game.open_cells()
-  for y in 0..game.cave.height {
-    for x in 0..game.cave.width { expect open.has(Cell { x, y }) == model.is_open(x, y) }
+  expect_same_position(game, model)
+}
+
+// The model alone steers this search, so it checks each par without the solver.
+test "every position that a player can reach agrees with the plain model, and so does the par" {
+  set_time_limit(300s)
+  level = levels[each(0..levels.size)]
+  var queue = Deque<(Game, Model)>(), seen = Set.of([Model(level.id).rows]), wins = List<Int>()
+  queue.push_back((Game(level.cave), Model(level.id)))
+  while queue.pop_front() is some((game, model)) {
+    expect_same_position(game, model)
+    outcome = model.outcome()
+    if outcome == :won { wins.push(game.moves.size) }
+    if outcome != :growing { continue }
+
+    expect game.cave.cracks.size == model.crack_count()
+    for crack in 0..model.crack_count() {
+      var next = copy game, next_model = copy model
+      next.rain(crack)
+      next_model.rain(crack)
+      expect next.drained == next_model.drained
+      if seen.add(next_model.rows) { queue.push_back((next, next_model)) }
+    }
   }
 
-  expect game.outcome() == model.outcome()
+  expect wins.min() == level.par
 }

@@ -2,9 +2,18 @@
 // with the real one.
 import ../rules/game { Outcome }
 
-pub type Model { rows: List<List<u8>>, legend: List<List<Text>>, pub readonly drained: Int = 0 }
+const files = embed "../caves/"
 
-pub fn Model.new(survey: Str) -> Model {
+pub type Model {
+  pub readonly rows: List<List<u8>>,
+  pub readonly legend: List<List<Text>>,
+  pub readonly drained: Int = 0,
+}
+
+// The cave with this id, from the file of the same name.
+pub fn Model.new(id: Str) -> Model {
+  (_, bytes) = files.first_where(((name, _)) => name == "{id}.txt") else panic("no such cave")
+  survey = bytes.utf8_lossy()
   var model = Model { rows: [], legend: [] }
   for line in survey.lines() {
     if line.has('#') { model.rows.push(line.bytes) }
@@ -15,6 +24,8 @@ pub fn Model.new(survey: Str) -> Model {
 
   model
 }
+
+pub fn Model.crack_count(self) -> Int { @legend.count(words => words[1] == "rains") }
 
 fn Model.find(self, symbol: u8) -> (Int, Int) {
   for y, row in @rows {
@@ -66,15 +77,27 @@ pub fn Model.rain(edit self, crack: Int) {
   @drained += units.count(place => place == "river")
 }
 
-pub fn Model.outcome(self) -> Outcome {
-  var reached = Set<(Int, Int)>(), stack: List<(Int, Int)> = [@find('*')]
-  while stack.pop() is some((x, y)) {
-    if @is_open(x, y) and reached.add((x, y)) {
-      stack.extend([(x - 1, y), (x + 1, y), (x, y - 1), (x, y + 1)])
+// How many cells the bats' shortest way out has, if there is one.
+pub fn Model.way_length(self) -> Int? {
+  var unvisited = copy self, edge: List<(Int, Int)> = [@find('*')], length = 1
+  while not edge.is_empty() {
+    var beyond = List<(Int, Int)>()
+    for (x, y) in edge {
+      if not unvisited.is_open(x, y) { continue }
+      if @rows[y][x] == '@' { return length }
+      unvisited.rows[y][x] = '#'
+      beyond.extend([(x - 1, y), (x + 1, y), (x, y - 1), (x, y + 1)])
     }
+
+    edge = beyond
+    length += 1
   }
 
-  if not reached.has(@find('@')) { return :bats_shut_in }
+  none
+}
+
+pub fn Model.outcome(self) -> Outcome {
+  if @way_length() is none { return :bats_shut_in }
   is_done = @legend.all(words => not words.has("marked") or @gap(words[0][0]).is_empty())
   if is_done { :won } else { :growing }
 }
