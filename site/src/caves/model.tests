@@ -7,6 +7,7 @@ const files = embed "../caves/"
 pub type Model {
   pub readonly rows: List<List<u8>>,
   pub readonly legend: List<List<Text>>,
+  pub readonly kept: Int = 0,
   pub readonly drained: Int = 0,
 }
 
@@ -70,6 +71,7 @@ pub fn Model.rain(edit self, crack: Int) {
         x = before.find(name[0]).0
         @rows[gap[0]][x] = 'v'
         @rows[gap[gap.size - 1]][x] = '^'
+        @kept += 1
       }
     }
   }
@@ -96,8 +98,18 @@ pub fn Model.way_length(self) -> Int? {
   none
 }
 
+// For each golden spike, whether it's a column.
+pub fn Model.goals(self) -> List<Bool> {
+  @legend.filter(words => words.has("marked")).map(words => @gap(words[0][0]).is_empty())
+}
+
 pub fn Model.outcome(self) -> Outcome {
   if @way_length() is none { return :bats_shut_in }
-  is_done = @legend.all(words => not words.has("marked") or @gap(words[0][0]).is_empty())
-  if is_done { :won } else { :growing }
+  if @goals().has(false) { :growing } else { :won }
+}
+
+pub fn play_model(id: Str, moves: [Int]) -> Model {
+  var model = Model(id)
+  for crack in moves { model.rain(crack) }
+  model
 }

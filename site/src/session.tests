@@ -1,0 +1,146 @@
+import json
+import random
+import test_tabs { BrowserTab, wait }
+import ./caves/catalog { Level }
+import ./caves/model { play_model }
+import ./driver { choose_cave, cloud, figures, open_page, rain_on }
+
+with test_tabs
+
+// These are the first cave and the first that has a fork. Each has three cracks.
+table Place    | number: Int {
+  first_drip   | 0
+  parting_ways | 3
+}
+
+type OneToThree = Int where 1 <= it <= 3
+
+type Step =
+  | rain(crack: OneToThree, presses: OneToThree)
+  | undo
+  | restart
+  | hint
+  | enter(Place)
+  | reload
+  | wait_a_moment
+  | wait_out_the_rain
+
+// What a player would note down on paper.
+type Notebook {
+  place: Place = :first_drip,
+  moves: [List<Int>; 2] = [[], []],
+  best: Map<Text, Int> = Map(),
+  is_falling: Bool = false,
+}
+
+fn Notebook.note(edit self, step: Step) {
+  if step != :wait_a_moment { @is_falling = false }
+  id = levels[@place.number].id
+  edit moves = @moves[Int(@place)]
+  match step {
+    :rain(crack, presses) => for _ in 0..presses {
+      @is_falling = play_model(id, moves).outcome() == :growing
+      if @is_falling { moves.push(crack - 1) }
+      if play_model(id, moves).outcome() == :won {
+        @best[id] = min(moves.size, @best.get(id) else moves.size)
+      }
+    }
+    :undo => _ = moves.pop()
+    :restart => moves.clear()
+    :enter(place) => @place = place
+    :hint | :reload | :wait_a_moment | :wait_out_the_rain => {}
+  }
+}
+
+fn carry_out(tab: BrowserTab, step: Step) {
+  match step {
+    :rain(crack, presses) => for _ in 0..presses { tab.press("{crack}") }
+    :undo => tab.press("u")
+    :restart => tab.press("r")
+    :hint => tab.press("h")
+    :enter(place) => choose_cave(tab, place.number + 1)
+    :reload => tab.reload()
+    :wait_a_moment => wait(500ms)
+    :wait_out_the_rain => wait(6s)
+  }
+}
+
+fn figures_after(level: Level, moves: [Int]) -> Text {
+  model = play_model(level.id, moves)
+  [
+    "{model.goals().count(is_column => is_column)} of {model.goals().size}",
+    if model.outcome() == :bats_shut_in { "Closed" } else { "Open" },
+    (moves.size * 1000).with_commas(),
+    (level.par * 1000).with_commas(),
+    "{model.kept + model.drained} | {model.kept} | {model.drained}",
+  ].join(" | ")
+}
+
+// Takes each step, and then checks the page's figures and all that's saved against the notebook.
+fn follow(steps: [Step]) {
+  tab = open_page()
+
+  // Few and small frames make the waits cheap.
+  tab.set_frame_rate(2)
+  tab.resize(400, 500)
+  var notes = Notebook {}
+  for step in steps {
+    carry_out(tab, step)
+    notes.note(step)
+    (level, moves) = (levels[notes.place.number], notes.moves[Int(notes.place)])
+    ended = if notes.is_falling { moves.size - 1 } else { moves.size }
+    expect figures(tab) == figures_after(level, moves[..ended])
+
+    stored = json.decode<Progress>(tab.stored(:local, "progress") else "\{}")
+    expect stored.best == notes.best
+    for place in Place.all {
+      expect (stored.moves.get(levels[place.number].id) else []) == notes.moves[Int(place)]
+    }
+  }
+}
+
+fn draw_step(edit rng: random.Rng) -> Step {
+  others: List<Step> = [
+    :undo, :restart, :hint, :enter(:first_drip), :enter(:parting_ways), :reload, :wait_a_moment,
+    :wait_out_the_rain,
+  ]
+  others.get(rng.below(14)) else :rain(1 + rng.below(3), 1 + rng.below(3))
+}
+
+// A page takes seconds to open, so these are a few long sessions and not many short ones.
+test "whatever is pressed and whenever, the page and its saved rains agree with the plain model" {
+  set_time_limit(300s)
+  var rng = random.new(each(0..4)), steps = List<Step>()
+  for _ in 0..60 { steps.push(draw_step(edit rng)) }
+  follow(steps)
+}
+
+test "any step may come during the rain that ends a game, or just after it" {
+  set_time_limit(300s)
+  last_rains = Step.rain(each(1, 3), 3)
+  pause = each(Step.wait_a_moment, :wait_out_the_rain)
+  step = each(Step.rain(2, 1), :undo, :restart, :hint, :enter(:first_drip), :reload)
+  follow([last_rains, pause, step, :wait_out_the_rain, :reload, :undo])
+}
+
+test "two tabs in one cave each keep their own game, and the one that moved last is saved" {
+  (one, other) = (open_page(), open_page())
+  one.click(cloud(1))
+  other.click(cloud(2))
+  other.click(cloud(3))
+  rain_on(one, [1])
+  expect figures(one) == figures_after(levels[0], [0, 0])
+  expect figures(other) == figures_after(levels[0], [1, 2])
+  other.reload()
+  expect figures(other) == figures_after(levels[0], [0, 0])
+}
+
+test "a rain that couldn't be saved is saved with the next one" {
+  tab = open_page()
+  tab.set_storage_full(true)
+  rain_on(tab, [2])
+  tab.set_storage_full(false)
+  rain_on(tab, [1])
+  tab.reload()
+  expect figures(tab) == figures_after(levels[0], [1, 0])
+}
