@@ -2,12 +2,15 @@
 import browser
 import ../rules/cave { Cave, Formation }
 import ../rules/game { Game }
+import ../rules/laws
 import ../rules/water { Flow }
 import ../shapes/channels { Channel, Source, cloud_over, foot, opening, river_surface, root }
 import ../shapes/geometry { Point, along, mix, progress, scatter }
 import ./brush { Pen, draw_dashes, draw_glow, draw_label, draw_line }
 import ./stones { mound_tip, spike_tip, waist }
 import ./weather { draw_grain }
+
+part proofs/rainfall
 
 // All of a rain's water is shown descending together, and `depth` is the row that it has reached.
 pub data Rainfall { crack: Int, flow: Flow, depth: F64 }
@@ -18,12 +21,33 @@ pub fn Rainfall.new(game: Game, crack: Int, depth: F64 = 0.0) -> Rainfall {
 
 // How many units this rain sends along a channel.
 pub fn Rainfall.load(self, cave: Cave, source: Source) -> Int {
+  claim result == @carries(cave, source)
+
   match source {
     :crack(at) => if at == @crack { cave.cracks[at].units } else { 0 }
     :first(at) => @flow.shares[at].first.units
     :second(at) => @flow.shares[at].second.units
     :both(at) => @flow.shares[at].first.units + @flow.shares[at].second.units
   }
+}
+
+// All of a rain that isn't deposited is shown in a channel that leads to the river.
+pub fn is_seen_to_drain(game: Game, crack: Int) -> Bool {
+  require 0 <= crack < game.cave.cracks.size
+  claim result
+
+  rain = Rainfall(game, crack)
+  all = channels.lay_out(game.cave)
+  var shown = 0
+  for at, channel in all {
+    invariant shown
+      == all[..at].map(it => (it.source, it.to)).sum(way => rain.drains_by(way, game.cave))
+
+    if channel.to == game.cave.river() { shown += rain.load(game.cave, channel.source) }
+  }
+
+  proof junctions_drain(game, rain, game.cave.river())
+  shown + rain.flow.shares.sum(share => Int(share.kept)) == game.cave.cracks[crack].units
 }
 
 // How much of its new unit a stone has gained so far.

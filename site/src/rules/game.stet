@@ -69,6 +69,9 @@ pub fn Game.forecast(self, crack: Int) -> Flow {
       and water.is_divided(share, @cave.junctions[at], @deposits[at])
   }
 
+  claim result.drained
+    == laws.sent_to(@cave.river(), @cave.river(), @cave, @deposits, @cave.cracks[crack])
+
   // The stones that it shows growing are the ones that would grow.
   claim every at, share in result.shares {
     @deposits[at] + share.kept == laws.after_rain(@cave, @deposits, crack)[at]

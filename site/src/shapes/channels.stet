@@ -1,5 +1,5 @@
 // Lays out the channels that carry water through the rock.
-import ../rules/cave { Cave, Crack, Formation }
+import ../rules/cave { Cave, Crack, Formation, Junction }
 import ./geometry { Point, center, mix, scatter }
 
 const segments = 16
@@ -21,18 +21,50 @@ pub fn foot(stone: Formation) -> Point { Point(F64(stone.x) + 0.5, F64(stone.flo
 
 pub fn river_surface(cave: Cave) -> F64 { F64(cave.height) + 1.0 }
 
+// The source and the end of every way that water can take, from the cracks and from the first
+// `count` junctions.
+pub spec fn ways(cave: Cave, count: Int) -> [(Source, Size)] {
+  decreases count
+
+  if not 0 < count <= cave.junctions.size { return ways_in(cave, cave.cracks.size) }
+  ways(cave, count - 1) + ways_from(count - 1, cave.junctions[count - 1])
+}
+
+pub spec fn ways_in(cave: Cave, count: Int) -> [(Source, Size)] {
+  decreases count
+
+  if not 0 < count <= cave.cracks.size { return [] }
+  ways_in(cave, count - 1) + [(Source.crack(count - 1), cave.cracks[count - 1].to)]
+}
+
+pub spec fn ways_from(at: Size, junction: Junction) -> [(Source, Size)] {
+  if junction.first == junction.second { return [(Source.both(at), junction.first)] }
+  [(Source.first(at), junction.first), (Source.second(at), junction.second)]
+}
+
 pub fn lay_out(cave: Cave) -> List<Channel> {
+  claim result.map(it => (it.source, it.to)) == ways(cave, cave.junctions.size)
+
   var all = List<Channel>()
   for at, crack in cave.cracks {
+    invariant all.map(it => (it.source, it.to)) == ways_in(cave, at)
+
     all.push(channel(cave, :crack(at), opening(crack), crack.to))
   }
 
-  for at in 0..cave.junctions.size { all.append(ways_on(cave, at)) }
+  for at in 0..cave.junctions.size {
+    invariant all.map(it => (it.source, it.to)) == ways(cave, at)
+
+    all.append(ways_on(cave, at))
+  }
 
   all
 }
 
 fn ways_on(cave: Cave, at: Int) -> List<Channel> {
+  require 0 <= at < cave.junctions.size
+  claim result.map(it => (it.source, it.to)) == ways_from(at, cave.junctions[at])
+
   junction = cave.junctions[at]
   (start, spread) = match junction.feature {
     :formation(stone) => (foot(stone), 0.5)

@@ -24,6 +24,33 @@ test "no channel is drawn through a chamber, and every cave has a drain into the
   }
 }
 
+// The rock that water enters a junction by, or leaves it by.
+fn ends_of(junction: Junction) -> (Point, Point) {
+  match junction.feature {
+    :formation(stone) => (root(stone), foot(stone))
+    :fork(cell) => (center(cell), center(cell))
+  }
+}
+
+test "in every cave, each channel runs downhill from its source to a junction or into the river" {
+  cave = levels[each(0..levels.size)].cave
+  for it in lay_out(cave) {
+    (first, last) = (it.line[0], it.line[segments])
+    source = match it.source {
+      :crack(at) => opening(cave.cracks[at])
+      :first(at) | :second(at) | :both(at) => ends_of(cave.junctions[at]).1
+    }
+
+    expect first.y == source.y and (first.x - source.x).abs() <= 0.5
+    expect first.y < last.y and it.line.all(point => 0.0 < point.x < F64(cave.width))
+    if cave.junctions.get(it.to) is some(junction) {
+      expect last == ends_of(junction).0
+    } else {
+      expect last.y == river_surface(cave)
+    }
+  }
+}
+
 test "a fork's odd unit goes left, as the page says" {
   cave = levels[each(0..levels.size)].cave
   for it in lay_out(cave) {
