@@ -28,7 +28,7 @@ pub fn Model.new(id: Str) -> Model {
 
 pub fn Model.crack_count(self) -> Int { @legend.count(words => words[1] == "rains") }
 
-fn Model.find(self, symbol: u8) -> (Int, Int) {
+pub fn Model.find(self, symbol: u8) -> (Int, Int) {
   for y, row in @rows {
     if row.find(symbol) is some(x) { return (x, y) }
   }
@@ -39,7 +39,7 @@ fn Model.find(self, symbol: u8) -> (Int, Int) {
 pub fn Model.is_open(self, x: Int, y: Int) -> Bool { y >= 0 and @rows[y][x] is '.' | '*' | '@' }
 
 // The rows between a spike and its mound.
-fn Model.gap(self, name: u8) -> List<Int> {
+pub fn Model.gap(self, name: u8) -> List<Int> {
   (x, root) = @find(name)
   var gap = List<Int>(), y = root + 1
   while @rows[y][x] != '#' {
