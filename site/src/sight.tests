@@ -3,7 +3,8 @@ import test_tabs { BrowserTab, TestColor, css, wait }
 import ./caves/catalog { levels }
 import ./caves/model { Model }
 import ./driver { choose_cave, open_page }
-import ./shapes/geometry { Point }
+import ./rules/cave { Cell }
+import ./shapes/geometry { Point, center }
 
 const cell_pixels = 20.0
 
@@ -87,4 +88,21 @@ pub fn Sight.tag(self, x: Int, y: Int) -> Int? {
   tick = [(-0.25, 0.02), (-0.07, 0.21), (0.1, 0.0), (0.26, -0.19)]
   is_ticked = tick.all(((right, down)) => (@brightness(middle.moved(right, down)) - face).abs() > 120.0)
   if is_ticked { 0 } else { @digit(middle, 0.76) }
+}
+
+// Whether the bats' lilac shows on a line through a cell's middle, going across or else down.
+pub fn Sight.has_trail(self, cell: Cell, is_across: Bool) -> Bool {
+  for step in -4..=4 {
+    offset = 0.06 * F64(step)
+    color = @color(if is_across { center(cell).moved(offset, 0.0) } else { center(cell).moved(0.0, offset) })
+    if color.a > 150 and color.b > color.r > color.g and color.b - color.g > 30 { return true }
+  }
+
+  false
+}
+
+// The red has a green part of 112, and a golden stone's glow, which mixes with it, has 190.
+pub fn Sight.is_red(self, cell: Cell) -> Bool {
+  color = @color(center(cell))
+  color.r > 240 and color.g < 178 and 40 < color.a < 200
 }
