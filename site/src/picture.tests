@@ -1,11 +1,14 @@
 // The picture of every cave, read back from its pixels and compared with the plain model.
-import test_tabs
+import test_tabs { wait }
 import ./caves/catalog { levels }
-import ./caves/model { Model }
+import ./caves/model { Model, play_model }
+import ./driver { cloud }
 import ./rules/bats
 import ./rules/cave { Cell }
 import ./rules/game { Game }
 import ./rules/solver { solve }
+import ./shapes/channels { lay_out }
+import ./shapes/geometry { along }
 import ./sight { Sight }
 
 with test_tabs
@@ -96,4 +99,50 @@ test "in every cave, when the bats are shut in, their way goes and just their ce
   }
 
   expect_way(sight, [game.cave.roost], start.passage() else [])
+}
+
+// What the plain model drains in the last of these rains.
+fn drained_by_last(id: Str, moves: [Int]) -> Int {
+  play_model(id, moves).drained - play_model(id, moves[..moves.size - 1]).drained
+}
+
+test "in every cave, the drains are drawn down to the river, and a forecast numbers what they take" {
+  set_time_limit(300s)
+  number = each(0..levels.size)
+  level = levels[number]
+  sight = Sight(number)
+
+  // Just before the winning rain, there are many columns and much drains.
+  winning = solve(Game(level.cave)) else panic("it can't be won")
+  moves = winning[..winning.size - 1]
+  sight.rain(moves)
+  drains = lay_out(level.cave).filter(it => it.to == level.cave.river())
+  for drain in drains {
+    // In the Squeeze, the rim of one twin's mound crosses the other's drain.
+    is_crossed = level.id == "squeeze" and drain.source == :both(5)
+    expect drain.line[1..].count(point => not sight.is_wet(point)) == if is_crossed { 1 } else { 0 }
+    expect sight.color(along(drain.line, 1.0).moved(0.0, 0.3), canvas: "#backdrop").b > 100
+  }
+
+  for crack in 0..level.cave.cracks.size {
+    sight.tab.focus(cloud(crack + 1))
+    wait(500ms)
+    numbered = drains.map(it => along(it.line, 0.35)).filter(at => sight.is_wet(at.moved(0.4, 0.0)))
+    expect numbered.sum(at => sight.digit(at, 0.64) else panic("a label can't be read"))
+      == drained_by_last(level.id, moves + [crack])
+  }
+}
+
+test "each unit that drains is seen as a grain in the river, even when a column has turned it" {
+  set_time_limit(300s)
+  (level, sight) = (levels[3], Sight(3))
+  sight.rain([0])
+  sight.tab.set_reduced_motion(false)
+  wait(500ms)
+  sight.tab.press("1")
+
+  // The water starts 4 rows over the ground and falls 10 rows a second, and the river is in row 27.
+  wait(3500ms)
+  expect drained_by_last(level.id, [0, 0]) == 3
+  expect sight.count_grains(27.6, 0.0, 34.0) == 3
 }

@@ -106,3 +106,23 @@ pub fn Sight.is_red(self, cell: Cell) -> Bool {
   color = @color(center(cell))
   color.r > 240 and color.g < 178 and 40 < color.a < 200
 }
+
+// Whether the blue of running water, or of a forecast, shows here.
+pub fn Sight.is_wet(self, at: Point) -> Bool {
+  color = @color(at)
+  color.a == 255 and color.b > 180 and color.b > color.g > color.r
+}
+
+// How many separate grains lie along a row of the picture.
+pub fn Sight.count_grains(self, y: F64, from: F64, to: F64) -> Int {
+  var count = 0, was_white = false, x = from
+  while x < to {
+    color = @color(Point(x, y))
+    is_white = color.a == 255 and color.r > 225 and color.b > 245
+    if is_white and not was_white { count += 1 }
+    was_white = is_white
+    x += 0.05
+  }
+
+  count
+}

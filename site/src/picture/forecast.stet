@@ -7,7 +7,7 @@ import ./brush { Pen, draw_dashes, draw_disc, draw_label, draw_line, fill_shape 
 import ./rainfall { Rainfall }
 import ./stones
 
-pub fn draw_forecast(pen: Pen, game: Game, ways: [Channel], rain: Rainfall, label_size: F64) {
+pub fn draw_forecast(pen: Pen, game: Game, ways: [Channel], rain: Rainfall) {
   for at, junction in game.cave.junctions {
     :formation(stone) = junction.feature else continue
     if rain.flow.shares[at].kept == 0 { continue }
@@ -21,6 +21,14 @@ pub fn draw_forecast(pen: Pen, game: Game, ways: [Channel], rain: Rainfall, labe
     if units == 0 { continue }
     draw_line(pen, channel.line, "#6cc8ea40", 0.7)
     draw_line(pen, channel.line, "#b5ecff", 0.28)
+  }
+}
+
+// The number of units that each channel would carry.
+pub fn draw_loads(pen: Pen, game: Game, ways: [Channel], rain: Rainfall, label_size: F64) {
+  for channel in ways {
+    units = rain.load(game.cave, channel.source)
+    if units == 0 { continue }
     middle = along(channel.line, 0.35)
     draw_disc(pen, middle, 0.46 * label_size, "#b5ecff")
     draw_label(pen, "{units}", middle, 0.64 * label_size, "#0b2a3c")

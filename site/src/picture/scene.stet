@@ -1,11 +1,12 @@
 // The part of the picture that changes, which is painted over the backdrop in every frame.
 import browser
+import ../rules/cave { Formation }
 import ../rules/game { Game }
 import ../shapes/channels { Channel }
 import ../shapes/frame { Frame }
 import ./brush { Pen }
 import ./colony { Colony, colony_in, draw_colony }
-import ./forecast { draw_forecast }
+import ./forecast { draw_forecast, draw_loads }
 import ./rainfall { Rainfall }
 import ./stones
 import ./waterways
@@ -24,11 +25,13 @@ pub data Instant { seconds: F64, rain: Rainfall? = none, aimed: Int? = none }
 pub fn draw_scene(pen: Pen, scene: Scene, frame: Frame, now: Instant) {
   draw_sky(pen, scene, frame, now)
   draw_water(pen, scene, frame, now)
-  if now.aimed is some(crack) {
-    draw_forecast(pen, scene.game, scene.channels, Rainfall(scene.game, crack), frame.label_size())
-  }
+  foreseen = now.aimed.map(crack => Rainfall(scene.game, crack))
+  if foreseen is some(rain) { draw_forecast(pen, scene.game, scene.channels, rain) }
+  draw_stones(pen, scene, now)
 
-  draw_stones(pen, scene, frame, now)
+  // Numbers come after the stones, so that no stone hides one.
+  if foreseen is some(rain) { draw_loads(pen, scene.game, scene.channels, rain, frame.label_size()) }
+  draw_tags(pen, scene, frame, now)
   draw_colony(pen, scene.colony, scene.game.cave.roost, now.seconds)
 }
 
@@ -51,17 +54,23 @@ fn draw_water(pen: Pen, scene: Scene, frame: Frame, now: Instant) {
   for channel in scene.channels { rainfall.draw_stream(pen, scene.game.cave, channel, rain) }
 }
 
-fn draw_stones(pen: Pen, scene: Scene, frame: Frame, now: Instant) {
+fn shown_deposit(scene: Scene, now: Instant, at: Int, stone: Formation) -> F64 {
+  F64(scene.game.deposits[at]) + (now.rain?.growth(at, stone) else 0.0)
+}
+
+fn draw_stones(pen: Pen, scene: Scene, now: Instant) {
   for at, junction in scene.game.cave.junctions {
     :formation(stone) = junction.feature else continue
-    deposit = F64(scene.game.deposits[at]) + (now.rain?.growth(at, stone) else 0.0)
+    deposit = shown_deposit(scene, now, at, stone)
     stones.draw_stone(pen, stone, deposit)
     if now.rain is some(rain) { rainfall.draw_drip(pen, stone, at, deposit, rain) }
-    stones.draw_tag(
-      pen,
-      stone,
-      junction.capacity() - deposit.floor().to_int_clamped(),
-      frame.label_size(),
-    )
+  }
+}
+
+fn draw_tags(pen: Pen, scene: Scene, frame: Frame, now: Instant) {
+  for at, junction in scene.game.cave.junctions {
+    :formation(stone) = junction.feature else continue
+    deposit = shown_deposit(scene, now, at, stone).floor().to_int_clamped()
+    stones.draw_tag(pen, stone, junction.capacity() - deposit, frame.label_size())
   }
 }
