@@ -12,7 +12,11 @@ pub data Formation { x: Int, top: Int, half_height: Size, head_start: Size, is_m
   where head_start < half_height
 
 // The first row of rock under the mound.
-pub fn Formation.floor(self) -> Int { @top + 2 * @half_height }
+pub fn Formation.floor(self) -> Int {
+  claim result - @top == 2 * @half_height
+
+  @top + 2 * @half_height
+}
 
 // A spike and its mound grow toward each other, so each cell between the roof and the floor turns
 // to stone when they're longer than its distance from the nearer of those.
@@ -50,8 +54,10 @@ pub data Junction { name: Text, feature: Feature, first: Size, second: Size }
 pub fn Junction.capacity(self) -> Int {
   // That many units bring a spike and its mound just to touch.
   claim if @feature is :formation(stone) {
-    stone.top + stone.head_start + result == stone.floor() - stone.head_start - result
+    stone.head_start + result == 2 * stone.half_height - stone.head_start - result
   }
+
+  claim if @feature is :fork(_) { result == 0 }
 
   match @feature {
     :formation(formation) => formation.half_height - formation.head_start
