@@ -86,7 +86,8 @@ pub fn Sight.tag(self, x: Int, y: Int) -> Int? {
   middle = Point(F64(x) + 0.5, F64(y) + 0.25)
   face = @brightness(middle.moved(0.0, -0.42))
   tick = [(-0.25, 0.02), (-0.07, 0.21), (0.1, 0.0), (0.26, -0.19)]
-  is_ticked = tick.all(((right, down)) => (@brightness(middle.moved(right, down)) - face).abs() > 120.0)
+  is_ticked =
+    tick.all(((right, down)) => (@brightness(middle.moved(right, down)) - face).abs() > 120.0)
   if is_ticked { 0 } else { @digit(middle, 0.76) }
 }
 
@@ -94,7 +95,9 @@ pub fn Sight.tag(self, x: Int, y: Int) -> Int? {
 pub fn Sight.has_trail(self, cell: Cell, is_across: Bool) -> Bool {
   for step in -4..=4 {
     offset = 0.06 * F64(step)
-    color = @color(if is_across { center(cell).moved(offset, 0.0) } else { center(cell).moved(0.0, offset) })
+    color = @color(
+      if is_across { center(cell).moved(offset, 0.0) } else { center(cell).moved(0.0, offset) }
+    )
     if color.a > 150 and color.b > color.r > color.g and color.b - color.g > 30 { return true }
   }
 

@@ -30,7 +30,10 @@ pub fn draw_scene(pen: Pen, scene: Scene, frame: Frame, now: Instant) {
   draw_stones(pen, scene, now)
 
   // Numbers come after the stones, so that no stone hides one.
-  if foreseen is some(rain) { draw_loads(pen, scene.game, scene.channels, rain, frame.label_size()) }
+  if foreseen is some(rain) {
+    draw_loads(pen, scene.game, scene.channels, rain, frame.label_size())
+  }
+
   draw_tags(pen, scene, frame, now)
   draw_colony(pen, scene.colony, scene.game.cave.roost, now.seconds)
 }

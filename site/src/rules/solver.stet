@@ -21,11 +21,14 @@ pub fn solve(start: Game) -> List<Int>? {
     invariant rains >= 0 and (every game in layer { is_reached(game, start, rains) })
     invariant has_all_within(rains, seen, start)
     invariant laws.needs_at_least(rains, start.cave, start.deposits)
+
+    // Only this layer's states are still to be explored, so once it's empty, no win is left.
     invariant every state in seen { is_explored(state, start.cave, seen) or is_in(state, layer) }
 
     spec earlier = seen
     var deeper = List<Game>()
     for at, game in layer {
+      // What's found from this layer is the next one.
       invariant every next in deeper { is_reached(next, start, rains + 1) }
       invariant every state in earlier {
         seen.has(state) and (is_explored(state, start.cave, seen) or is_in(state, layer[at..]))
