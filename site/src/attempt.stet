@@ -38,6 +38,8 @@ pub fn Attempt.new(progress: Progress, level_number: Int) -> Attempt {
 // The rains so far, including one that's still falling.
 pub fn Attempt.moves(self) -> List<Int> {
   claim laws.may_play(@game.cave, laws.untouched(@game.cave), result)
+  claim result.size >= @game.moves.size and result[..@game.moves.size] == @game.moves
+  claim result.get(@game.moves.size) == @falling and result.size <= @game.moves.size + 1
 
   if @falling is some(crack) { @game.moves + [crack] } else { @game.moves }
 }
