@@ -22,24 +22,41 @@ It's written in Stet and drawn on a 2D canvas. Stet's pages are experimental, an
 
 ## What's proved
 
-These hold for any cave and any rains, for calls that return. The claims are in site/src/rules/, and the last is in site/src/progress.stet.
+These hold for any cave and any rains, for calls that return. site/src/rules/laws.stet states the rules that the claims refer to. No proof covers reading a cave from its map, or what's painted.
+
+**Water and stone**
 
 - Every unit of a rain is deposited or reaches the river, and a game's totals always balance.
-- Each spike, column and fork gets just what was sent to it, and divides that as above, by the state that it was in before the rain.
+- Each spike, column and fork gets just what was sent to it, and divides that as above, by the state that it was in before the rain. A forecast has the same amounts, and grows the same stones as the rain would.
+- Every way that water can take has a channel, and those that lead to the river carry just the units that aren't deposited. Where they're drawn is only tested.
 - A rain never shrinks a stone or adds more than a unit to one, and no spike grows through its mound.
-- A cell is open exactly when it's neither bedrock nor part of a stone. Which cells a stone of a given length fills is only tested.
+- A spike fills cells down from the roof and its mound up from the floor, and only a column has no gap. A cell is open exactly when it's neither bedrock nor stone, and open cells only ever close.
+
+**Bats, winning and hints**
+
 - A passage that's found is open and unbroken from roost to mouth. If none is found, there is none.
 - A game is won exactly when every golden column is whole and there's a passage.
-- Recording a win keeps the better of the old and new results, and loses no other record.
+- The solver's rains can all be played, they win, and no fewer do. If it finds none, no rains win.
+- A hint names the first rain of a quickest win, and its length. It says to undo only when the game can't be won, and then by the fewest rains that let it be won again, provided that the cave can be won at all. That the page never asks about a game that has gone on past its end is proved too, by Stet's experimental model of pages.
+
+**Playing and saving**
+
+- The page's game is always just what its list of rains makes of the untouched cave, and none of them fell after a win or after the bats were shut in.
+- A rain is refused only when the game has ended. Undo takes back just the last rain, even one that's falling, and Restart takes back all. Which button or key calls each is only tested.
+- Saving a cave keeps all its rains, and taking it up from what was saved gives the same game. Damaged rains are played up to the first that can't be. The trip through JSON and the browser's storage is only tested.
+- Only rains that win set a record, which is the better of the old and new results. No other cave's rains or record change. A saved record that beats the par is damage, so it's ignored until a real win replaces it.
 
 ## What's only tested
 
-- Reading the caves from their maps, and that a fork's odd unit is drawn going left.
-- That each cave can be won in the number of rains that it states, and that the solver finds no quicker way. The solver and its hints aren't proved, and nor is it proved that the bats' passage is the shortest.
-- That the rules agree with a second, plain version of them, on generated rains in three caves.
-- The picture: every cave's walls and channels, and, by reading pixels in the first cave, the stones, their tags, the clouds, the forecast and the bats' way.
-- The page: its figures, words and keys, interrupted rains, saving, damaged or full storage, and two tabs. If two tabs play the same cave, the one that moved last is saved.
+- That each cave can be won, and that its par is the fewest rains. A star and "It can't be done sooner" rest on that. Two searches check all twelve: the proved solver, and one that plays a second, plain version of the rules.
+- That the game agrees with that plain version in every position that a player can reach, in all twelve caves. This checks reading the maps, and that the bats' passage is a shortest one.
+- That the page's game is the replay of its saved rains, until another tab saves. Only session.stet can change the game, and its claim is tested after each event of every page test. In two caves, the figures and the storage are compared with the plain version after each step of random play.
+- Every cave's walls, where each channel starts and ends, and that a fork's odd unit is drawn going left.
+- The picture of every cave, by reading pixels: the stones, their tags and the bats' way through one winning game, the red cells after one lost game, and the drains and their forecast numbers in one position. The clouds, the forecast's stones and a falling rain are each read in just one cave.
+- The page: its words and keys, interrupted rains, damaged or full storage, and two tabs. If two tabs play the same cave, the one that moved last is saved.
 - Which notes a rain plays. Nobody has checked them by ear.
+
+Indexes, sums and crack numbers that the compiler can't prove safe are checked at run time.
 
 ## The code
 
@@ -49,6 +66,7 @@ These hold for any cave and any rains, for calls that return. The claims are in 
 | caves/ | A text map for each cave, in the format that rules/survey.stet describes |
 | shapes/ | Where walls and channels go in the picture |
 | picture/ | The painting |
-| play.stet | The page's state. The views are beside it |
+| attempt.stet, progress.stet | The rules of playing and saving, with no vars or views |
+| session.stet, play.stet | The page's state. The views are beside them |
 
 The page uses Stet's look, icons, dialog and shortcuts. It leaves out extra/undo, because the saved list of rains is already a history, and one that outlasts a reload. It leaves out toasts and tooltips too, since a hint or a forecast should stay in view without covering the cave.
