@@ -52,7 +52,7 @@ These hold for any cave and any rains, for calls that return. site/src/rules/law
 - That the game agrees with that plain version in every position that a player can reach, in all twelve caves. This checks reading the maps, and that the bats' passage is a shortest one.
 - That the page's game is the replay of its saved rains, until another tab saves. Only session.stet can change the game, and its claim is tested after each event of every page test. In two caves, the figures and the storage are compared with the plain version after each step of random play.
 - Every cave's walls, where each channel starts and ends, and that a fork's odd unit is drawn going left.
-- The picture of every cave, by reading pixels: the stones, their tags and the bats' way through one winning game, the red cells after one lost game, and the drains and their forecast numbers in one position. The clouds, the forecast's stones and a falling rain are each read in just one cave.
+- The picture of every cave, by reading pixels: the stones, their tags and the bats' way through one winning game, the red cells after one lost game, and the drains and their forecast numbers in one position. The clouds, the forecast's stones and a falling rain are read only in the first cave, and grains in the river only in the fourth.
 - The page: its words and keys, interrupted rains, damaged or full storage, and two tabs. If two tabs play the same cave, the one that moved last is saved.
 - Which notes a rain plays. Nobody has checked them by ear.
 

@@ -31,6 +31,11 @@ pub fn Attempt.new(progress: Progress, level_number: Int) -> Attempt {
     result.game.moves == saved
   }
 
+  // Damaged rains are played up to the first that can't be.
+  claim if progress.moves.get(level.id)?.get(result.game.moves.size) is some(next) {
+    not laws.may_rain(level.cave, result.game.deposits, next)
+  }
+
   game = replay(levels[level_number].cave, progress.moves.get(levels[level_number].id) else [])
   Attempt { level_number, game }
 }
