@@ -144,3 +144,11 @@ test "a rain that couldn't be saved is saved with the next one" {
   tab.reload()
   expect figures(tab) == figures_after(levels[0], [1, 0])
 }
+
+test "a tab that was left open doesn't erase the rains that were played in another" {
+  (one, other) = (open_page(), open_page())
+  rain_on(one, [1, 2])
+  other.press("3")
+  one.reload()
+  expect figures(one) == figures_after(levels[0], [0, 1, 2])
+}
