@@ -15,9 +15,8 @@ pub live progress = @saved.value
 // under the player's hand.
 pub var current = Attempt(@progress, levels.find_where(it => it.id == @progress.current) else 0)
 
-// The game on the page is the replay of its saved rains.
-tested claim @is_overtaken
-  or Attempt(@progress, @current.level_number).game.moves == @current.moves()
+// The game on the page is the replay of its saved rains, whichever tab saved them.
+tested claim Attempt(@progress, @current.level_number).game.moves == @current.moves()
 
 pub fn take_up(next: Attempt) {
   @current = next

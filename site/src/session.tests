@@ -76,6 +76,18 @@ fn figures_after(level: Level, moves: [Int]) -> Text {
   ].join(" | ")
 }
 
+fn saved_by(tab: BrowserTab) -> Progress {
+  json.decode<Progress>(tab.stored(:local, "progress") else "\{}")
+}
+
+fn expect_saved(tab: BrowserTab, notes: Notebook) {
+  stored = saved_by(tab)
+  expect stored.best == notes.best
+  for place in Place.all {
+    expect (stored.moves.get(levels[place.number].id) else []) == notes.moves[Int(place)]
+  }
+}
+
 // Takes each step, and then checks the page's figures and all that's saved against the notebook.
 fn follow(steps: [Step]) {
   tab = open_page()
@@ -90,12 +102,7 @@ fn follow(steps: [Step]) {
     (level, moves) = (levels[notes.place.number], notes.moves[Int(notes.place)])
     ended = if notes.is_falling { moves.size - 1 } else { moves.size }
     expect figures(tab) == figures_after(level, moves[..ended])
-
-    stored = json.decode<Progress>(tab.stored(:local, "progress") else "\{}")
-    expect stored.best == notes.best
-    for place in Place.all {
-      expect (stored.moves.get(levels[place.number].id) else []) == notes.moves[Int(place)]
-    }
+    expect_saved(tab, notes)
   }
 }
 
@@ -123,16 +130,36 @@ test "any step may come during the rain that ends a game, or just after it" {
   follow([last_rains, pause, step, :wait_out_the_rain, :reload, :undo])
 }
 
-test "two tabs in one cave each keep their own game, and the one that moved last is saved" {
-  (one, other) = (open_page(), open_page())
-  one.click(cloud(1))
-  other.click(cloud(2))
-  other.click(cloud(3))
-  rain_on(one, [1])
-  expect figures(one) == figures_after(levels[0], [0, 0])
-  expect figures(other) == figures_after(levels[0], [1, 2])
-  other.reload()
-  expect figures(other) == figures_after(levels[0], [0, 0])
+test "whichever of two tabs is used, no rain is lost, and each shows its cave's one game" {
+  set_time_limit(300s)
+  tabs = [open_page(), open_page()]
+  for tab in tabs {
+    tab.set_frame_rate(2)
+    tab.resize(400, 500)
+    tab.set_reduced_motion(true)
+  }
+
+  wait(1s)
+  var rng = random.new(each(0..2)), notes = Notebook {}, places = [Place.first_drip; 2]
+  for _ in 0..50 {
+    (used, step) = (rng.below(2), draw_step(edit rng))
+    notes.place = places[used]
+
+    // A page opens in the cave that either tab saved last.
+    if step == :reload {
+      last = saved_by(tabs[used]).current
+      notes.place = Place.all.first_where(it => levels[it.number].id == last) else :first_drip
+    }
+
+    carry_out(tabs[used], step)
+    notes.note(step)
+    places[used] = notes.place
+    wait(500ms)
+    expect_saved(tabs[used], notes)
+    for at, place in places {
+      expect figures(tabs[at]) == figures_after(levels[place.number], notes.moves[Int(place)])
+    }
+  }
 }
 
 test "a rain that couldn't be saved is saved with the next one" {
