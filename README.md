@@ -2,7 +2,7 @@
 
 A slow puzzle of rain, stone and bats, in twelve caves. Press a cloud to send a thousand years of rain down its crack. Make a column of every golden spike and its mound, and leave the bats a way out.
 
-Point at a cloud, or tab to it, to see what its rain would do. Undo is unlimited, Hint gives the next rain or says how far to go back, and a win in the fewest possible rains earns a star. The keys are 1 to 5, U, R, H, C and ?. Progress is kept in the browser.
+Point at a cloud, or tab to it, to see what its rain would do. Undo is unlimited, Hint gives the next rain or says how far to go back, and a win in the fewest possible rains earns a star. The keys are 1 to 5, U, R, H, C and ?. Progress is kept in the browser, and tabs that are in the same cave share one game.
 
 It's written in Stet and drawn on a 2D canvas. Stet's pages are experimental, and this one has been tried only in Chromium. You need Node 22.15 or later, and Chromium for the tests.
 
@@ -50,10 +50,10 @@ These hold for any cave and any rains, for calls that return. site/src/rules/law
 
 - That each cave can be won, and that its par is the fewest rains. A star and "It can't be done sooner" rest on that. Two searches check all twelve: the proved solver, and one that plays a second, plain version of the rules.
 - That the game agrees with that plain version in every position that a player can reach, in all twelve caves. This checks reading the maps, and that the bats' passage is a shortest one.
-- That the page's game is the replay of its saved rains, until another tab saves. Only session.stet can change the game, and its claim is tested after each event of every page test. In two caves, the figures and the storage are compared with the plain version after each step of random play.
+- That the page's game is the replay of its saved rains, whichever tab saved them. Only session.stet can change the game, and its claim is tested after each event of every page test. In two caves, the figures and the storage are compared with the plain version after each step of random play, in one tab and in two.
 - Every cave's walls, where each channel starts and ends, and that a fork's odd unit is drawn going left.
 - The picture of every cave, by reading pixels: the stones, their tags and the bats' way through one winning game, the red cells after one lost game, and the drains and their forecast numbers in one position. The clouds, the forecast's stones and a falling rain are read only in the first cave, and grains in the river only in the fourth.
-- The page: its words and keys, interrupted rains, damaged or full storage, and two tabs. If two tabs play the same cave, the one that moved last is saved.
+- The page: its words and keys, interrupted rains, and damaged or full storage.
 - Which notes a rain plays. Nobody has checked them by ear.
 
 Indexes, sums and crack numbers that the compiler can't prove safe are checked at run time.

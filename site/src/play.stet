@@ -2,8 +2,7 @@
 import ./attempt { Attempt }
 import ./caves/catalog { levels }
 import ./motion
-import ./rules/solver { Hint }
-import ./session { finish_rain }
+import ./session { finish_rain, take_up }
 import ./sound
 
 const rows_per_second = 10.0
@@ -13,12 +12,11 @@ pub live level = levels[@level_number]
 pub live game = session.current.game
 pub live falling = session.current.falling
 pub live moves = session.current.moves()
+pub live hint = session.hint
 pub live outcome = @game.outcome()
 
 // The row that a falling rain has reached.
 pub var depth = 0.0
-
-pub var hint: Hint? = none
 
 // The cloud that has the pointer or the focus.
 var pointed: Int? = none
@@ -62,9 +60,8 @@ task let_rain_fall {
 }
 
 pub fn ask_for_hint() {
-  finish_rain()
   @pointed = none
-  @hint = solver.advise(session.current.game)
+  session.ask_for_hint()
 }
 
 pub fn undo() {
@@ -82,9 +79,4 @@ pub fn restart() {
 pub fn enter(number: Int) {
   @pointed = none
   take_up(Attempt(session.progress, number))
-}
-
-fn take_up(next: Attempt) {
-  @hint = none
-  session.take_up(next)
 }

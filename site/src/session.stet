@@ -1,28 +1,50 @@
-// The attempt that's on the page, and the saved progress. No other file can change either.
+// The attempt that's on the page, its hint, and the saved progress. No other file can change them.
 import storage
 import ./attempt { Attempt }
 import ./caves/catalog { levels }
 import ./progress { Progress }
+import ./rules/solver { Hint }
 
-// Whether another tab has saved since this one did.
-var is_overtaken = false
-
-live saved = storage.slot("progress", Progress {}, on.outside_change: @is_overtaken = true)
+live saved = storage.slot("progress", Progress {}, on.outside_change: catch_up())
 
 pub live progress = @saved.value
 
-// This starts from what was saved, but doesn't follow it, so that another tab can't change the cave
-// under the player's hand.
+// Each tab stays in its own cave, wherever another one goes.
 pub var current = Attempt(@progress, levels.find_where(it => it.id == @progress.current) else 0)
+
+pub var hint: Hint? = none
 
 // The game on the page is the replay of its saved rains, whichever tab saved them.
 tested claim Attempt(@progress, @current.level_number).game.moves == @current.moves()
 
-pub fn take_up(next: Attempt) {
+fn show(next: Attempt) {
   @current = next
-  @is_overtaken = false
+  @hint = none
+}
+
+pub fn take_up(next: Attempt) {
+  show(next)
   @saved.change(it => next.save_in(edit it))
+}
+
+// Shows what another tab has played in this cave, so that a move here adds to it.
+fn catch_up() {
+  latest = Attempt(@progress, @current.level_number)
+  if latest.game.moves != @current.moves() { show(latest) }
+}
+
+// A tab that's out of sight may be frozen, and miss what the others save.
+task read_on_waking {
+  loop {
+    await Window.wait_for(["visibilitychange"])
+    @saved.read_again()
+  }
 }
 
 // The rain was saved as it began.
 pub fn finish_rain() { @current.finish_rain() }
+
+pub fn ask_for_hint() {
+  finish_rain()
+  @hint = solver.advise(@current.game)
+}

@@ -3,7 +3,7 @@ import random
 import test_tabs { BrowserTab, wait }
 import ./caves/catalog { Level }
 import ./caves/model { play_model }
-import ./driver { choose_cave, cloud, figures, open_page, rain_on }
+import ./driver { choose_cave, cloud, figures, news, open_page, rain_on }
 
 with test_tabs
 
@@ -178,4 +178,47 @@ test "a tab that was left open doesn't erase the rains that were played in anoth
   other.press("3")
   one.reload()
   expect figures(one) == figures_after(levels[0], [0, 1, 2])
+}
+
+test "a hint goes when another tab plays its cave, and stays when it plays a different one" {
+  (one, other) = (open_page(), open_page())
+  one.click("Hint")
+  other.press("1")
+  expect news(one).starts_with("Press a cloud")
+  one.click("Hint")
+  choose_cave(other, 2)
+  other.press("1")
+  expect news(one) == "Try crack 1. You can win in 2 rains from here."
+}
+
+test "a falling rain goes on through another cave's save, and ends if another tab undoes it" {
+  (one, other) = (open_page(), open_page())
+  choose_cave(other, 2)
+  one.press("1")
+  other.press("1")
+  expect news(one).starts_with("A thousand years")
+  choose_cave(other, 1)
+  other.press("u")
+  wait(6s)
+  expect figures(one) == figures_after(levels[0], [])
+}
+
+test "a game that couldn't be saved stays on the page, which says so, when another tab saves" {
+  (one, other) = (open_page(), open_page())
+  one.set_storage_full(true)
+  rain_on(one, [1, 1, 1])
+  one.set_storage_full(false)
+  one.hide()
+  choose_cave(other, 2)
+  one.show()
+  expect figures(one) == figures_after(levels[0], [0, 0, 0])
+  expect one.is_visible("Your changes couldn't be saved on this device.")
+}
+
+test "a tab that slept through another's rains shows them when it wakes" {
+  tab = open_page()
+  tab.hide()
+  tab.store(:local, "progress", `{"moves":{"first-drip":[0,1]}}`, is_heard: false)
+  tab.show()
+  expect figures(tab) == figures_after(levels[0], [0, 1])
 }
