@@ -115,3 +115,12 @@ test "a cloud holds a grain for each of its units" {
   places = [-1.36, -0.68, 0.0, 0.68, 1.36]
   expect places.count(offset => color_in_cave(tab, middle + offset, -3.58).r > 220) == expected
 }
+
+test "a hint doesn't hide the warning that a rain would shut the bats in" {
+  tab = open_page()
+  rain_on(tab, [3, 3])
+  tab.click("Hint")
+  tab.hover(cloud(2))
+  expect news(tab).starts_with("This cave can't be won from here. Undo 1 rain.")
+  expect news(tab).ends_with("It would shut the bats in!")
+}
