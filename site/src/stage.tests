@@ -124,3 +124,19 @@ test "a hint doesn't hide the warning that a rain would shut the bats in" {
   expect news(tab).starts_with("This cave can't be won from here. Undo 1 rain.")
   expect news(tab).ends_with("It would shut the bats in!")
 }
+
+test "whatever keys have been pressed, the cloud in hand is forecast unless a hint is newer" {
+  set_time_limit(120s)
+  tab = open_page()
+  tab.set_reduced_motion(true)
+  wait(1s)
+  rain_on(tab, [2])
+  (before, after) = (each("h", "1", "u"), each("h", "1", "u", "r"))
+  tab.press(before)
+  if each(true, false) { tab.hover(cloud(3)) } else { tab.focus(cloud(3)) }
+  expect news(tab).contains("Crack 3 brings 3 units")
+  expect news(tab).starts_with("Try crack 1.") == (before == "h")
+  tab.press("h")
+  tab.press(after)
+  expect news(tab).starts_with(if after == "h" { "Try crack 1." } else { "Crack 3 brings 3 units" })
+}
