@@ -20,8 +20,10 @@ fn commentary() -> Text {
     return "A thousand years of rain run down crack {crack + 1}…"
   }
 
-  if play.hint is some(hint) { return words.advice(hint) }
-  if play.aimed is some(crack) { return words.forecast(play.game, crack) }
+  var sentences = List<Text>()
+  if play.hint is some(hint) { sentences.push(words.advice(hint)) }
+  if play.in_hand is some(crack) { sentences.push(words.forecast(play.game, crack)) }
+  if not sentences.is_empty() { return sentences.join(" ") }
   "Press a cloud to make it rain. The number over a spike counts the drips that it still needs."
 }
 

@@ -21,16 +21,24 @@ pub var depth = 0.0
 // The cloud that has the pointer or the focus.
 var pointed: Int? = none
 
+// A hint takes the forecast from that cloud, until the hint goes or a cloud is pointed at anew.
+var is_hint_newer = false
+
+pub live in_hand = if @is_hint_newer and @hint is not none { none } else { @pointed }
+
 // The crack whose forecast is showing.
 pub live aimed = crack_to_forecast()
 
 fn crack_to_forecast() -> Int? {
   if @falling is not none or @outcome != :growing { return none }
-  if @pointed is none and @hint is some(:rain_on(crack, _)) { return crack }
-  @pointed
+  if @in_hand is none and @hint is some(:rain_on(crack, _)) { return crack }
+  @in_hand
 }
 
-pub fn point_at(crack: Int) { @pointed = crack }
+pub fn point_at(crack: Int) {
+  @pointed = crack
+  @is_hint_newer = false
+}
 
 pub fn point_away_from(crack: Int) {
   if @pointed == crack { @pointed = none }
@@ -60,7 +68,7 @@ task let_rain_fall {
 }
 
 pub fn ask_for_hint() {
-  @pointed = none
+  @is_hint_newer = true
   session.ask_for_hint()
 }
 

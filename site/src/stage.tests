@@ -120,7 +120,9 @@ test "a hint doesn't hide the warning that a rain would shut the bats in" {
   tab = open_page()
   rain_on(tab, [3, 3])
   tab.click("Hint")
+  place = tab.bounding_box("Hint")
   tab.hover(cloud(2))
+  expect tab.bounding_box("Hint") == place
   expect news(tab).starts_with("This cave can't be won from here. Undo 1 rain.")
   expect news(tab).ends_with("It would shut the bats in!")
 }
