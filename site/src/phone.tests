@@ -1,0 +1,35 @@
+// The page on a phone, where the cave is small and the panel is below it.
+import test_tabs { BrowserTab, TestColor, css, wait }
+import ./caves/catalog { levels }
+import ./driver { choose_cave, cloud, open_page, rain_on }
+import ./shapes/frame { fit }
+import ./shapes/geometry { Point }
+
+with test_tabs
+
+// Whether the ink of a forecast's number shows in this square of the cave, which is 4 cells across.
+fn has_number_near(tab: BrowserTab, level_number: Int, middle: Point) -> Bool {
+  box = tab.bounding_box(css("#cave"))
+  framing = fit(levels[level_number].cave, box.width, box.height)
+  for step in 0..1600 {
+    at = framing.to_pixels(middle.moved(0.1 * F64(step % 40 - 20), 0.1 * F64(step / 40 - 20)))
+    if tab.color_at(css("#cave"), at.x, at.y) == TestColor { r: 11, g: 42, b: 60, a: 255 } {
+      return true
+    }
+  }
+
+  false
+}
+
+test "a spike's tag doesn't hide the forecast's number for a short channel" {
+  set_time_limit(120s)
+  tab = open_page()
+  tab.resize(each(1280, 320), 640, pixel_ratio: 3.0)
+  choose_cave(tab, 7)
+  rain_on(tab, [3, 3])
+  tab.focus(cloud(3))
+  wait(500ms)
+
+  // In the Ladder, this rain sends a unit through the three rows of rock between G and L.
+  expect has_number_near(tab, 6, Point(29.5, 22.0))
+}
