@@ -2,7 +2,7 @@
 import browser
 import ../rules/game { Game }
 import ../shapes/channels { Channel, foot, root }
-import ../shapes/geometry { along }
+import ../shapes/labels
 import ./brush { Pen, draw_dashes, draw_disc, draw_label, draw_line, fill_shape }
 import ./rainfall { Rainfall }
 import ./stones
@@ -26,11 +26,10 @@ pub fn draw_forecast(pen: Pen, game: Game, ways: [Channel], rain: Rainfall) {
 
 // The number of units that each channel would carry.
 pub fn draw_loads(pen: Pen, game: Game, ways: [Channel], rain: Rainfall, label_size: F64) {
-  for channel in ways {
-    units = rain.load(game.cave, channel.source)
-    if units == 0 { continue }
-    middle = along(channel.line, 0.35)
-    draw_disc(pen, middle, 0.46 * label_size, "#b5ecff")
-    draw_label(pen, "{units}", middle, 0.64 * label_size, "#0b2a3c")
+  wet = ways.filter(channel => rain.load(game.cave, channel.source) > 0)
+  for at, disc in labels.place_loads(game.cave, wet, label_size) {
+    units = rain.load(game.cave, wet[at].source)
+    draw_disc(pen, disc.middle, disc.radius, "#b5ecff")
+    draw_label(pen, "{units}", disc.middle, 0.64 * label_size, "#0b2a3c")
   }
 }

@@ -3,6 +3,7 @@ import browser
 import ../rules/cave { Formation }
 import ../shapes/channels { foot, root }
 import ../shapes/geometry { Point, mix, progress }
+import ../shapes/labels { Disc, tag_of }
 import ./brush {
   Pen, draw_dashes, draw_disc, draw_glow, draw_label, draw_line, fill_shape, use_blend,
 }
@@ -110,14 +111,14 @@ fn draw_growth_rings(pen: Pen, stone: Formation, deposit: F64) {
 
 // The tag over a spike, which counts the drips that it still needs.
 pub fn draw_tag(pen: Pen, stone: Formation, needed: Int, size: F64) {
-  at = root(stone).moved(0.0, -0.75 * size)
+  Disc { middle: at, radius } = tag_of(stone, size)
   (rim, face, ink) = if stone.is_marked {
     ("#3a2408", "#ffce6e", "#2c1a04")
   } else {
     ("#b9ae9c", "#211e29", "#f4ecdd")
   }
 
-  draw_disc(pen, at, 0.64 * size, rim)
+  draw_disc(pen, at, radius, rim)
   draw_disc(pen, at, 0.57 * size, face)
   if needed > 0 {
     draw_label(pen, "{needed}", at, 0.76 * size, ink)
