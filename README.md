@@ -52,6 +52,7 @@ These hold for any cave and any rains, for calls that return. site/src/rules/law
 - That the game agrees with that plain version in every position that a player can reach, in all twelve caves. This checks reading the maps, and that the bats' passage is a shortest one.
 - That the page's game is the replay of its saved rains, whichever tab saved them. Only session.stet can change the game, and its claim is tested after each event of every page test. In two caves, the figures and the storage are compared with the plain version after each step of random play, in one tab and in two.
 - Every cave's walls, where each channel starts and ends, and that a fork's odd unit is drawn going left.
+- That no forecast's number is under a tag or another number, for every rain in every cave, at eight sizes of label.
 - The picture of every cave, by reading pixels: the stones, their tags and the bats' way through one winning game, the red cells after one lost game, and the drains and their forecast numbers in one position. The clouds, the forecast's stones and a falling rain are read only in the first cave, and grains in the river only in the fourth.
 - The page: its words and keys, interrupted rains, and damaged or full storage.
 - Which notes a rain plays. Nobody has checked them by ear.
@@ -64,7 +65,7 @@ Indexes, sums and crack numbers that the compiler can't prove safe are checked a
 |-|-|
 | rules/ | The cave, the water, the bats, the game and the solver, with no vars or views |
 | caves/ | A text map for each cave, in the format that rules/survey.stet describes |
-| shapes/ | Where walls and channels go in the picture |
+| shapes/ | Where walls, channels and numbers go in the picture |
 | picture/ | The painting |
 | attempt.stet, progress.stet | The rules of playing and saving, with no vars or views |
 | session.stet, play.stet | The page's state. The views are beside them |
