@@ -33,3 +33,11 @@ test "a spike's tag doesn't hide the forecast's number for a short channel" {
   // In the Ladder, this rain sends a unit through the three rows of rock between G and L.
   expect has_number_near(tab, 6, Point(29.5, 22.0))
 }
+
+test "the next cave's clouds are in sight, though its button was below the last cave" {
+  tab = open_page()
+  tab.resize(360, 640)
+  rain_on(tab, [1, 1, 1])
+  tab.click("Next cave")
+  expect tab.bounding_box(cloud(1)).y >= 0.0
+}
