@@ -41,3 +41,25 @@ test "the next cave's clouds are in sight, though its button was below the last 
   tab.click("Next cave")
   expect tab.bounding_box(cloud(1)).y >= 0.0
 }
+
+test "however a cave is entered, in any small window, its title and its clouds are in sight" {
+  set_time_limit(120s)
+  (width, height) = each((360, 640), (740, 360), (1000, 360))
+  (way, saved) = each(("next", "[]"), ("list", "[]"), ("list", "[0,0,0,0,1,1]"))
+  tab = open_page()
+  tab.resize(width, height)
+  tab.store(:local, "progress", `{"moves":{"turning-water":` + saved + "}}")
+  rain_on(tab, if way == "next" { [1, 1, 1] } else { [1] })
+  if way == "next" {
+    tab.click("Next cave")
+  } else {
+    tab.press_in("Hint", "c")
+    tab.click(css(".caves button:nth-child(2)"))
+  }
+
+  wait(500ms)
+  expect tab.is_visible("The stones have met") == (saved != "[]")
+  for box in tab.bounding_boxes(css("hgroup h2, .cloud")) {
+    expect 0.0 <= box.y and box.y + box.height <= F64(height)
+  }
+}
