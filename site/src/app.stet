@@ -30,6 +30,14 @@ fn press_key(event: KeyEvent) {
   if @listener.press(event, keys.commands) is some(request) { carry_out(request) }
 }
 
+// In a small window, the last cave may have been left with the page scrolled down to its panel.
+task show_new_cave {
+  restart on play.level_number
+
+  await next_draw()
+  Window.scroll("html", 0, 0)
+}
+
 view Page() {
   <main class="dark" on.keydown={press_key(event)}>
     <header>
