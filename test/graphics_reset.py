@@ -80,7 +80,11 @@ class Chromium:
 def check(chromium):
     assert chromium.becomes_true('!!document.querySelector(".cloud")'), "the page didn't open"
     chromium.run(HELPERS)
-    is_whole = 'isPainted(document.querySelector("#backdrop"))'
+
+    # With the list of caves open, every canvas that the page has is there.
+    chromium.run('document.querySelector("hgroup + button").click()')
+    assert chromium.becomes_true('!!document.querySelector("dialog canvas")'), "there's no list"
+    is_whole = '[...document.querySelectorAll("canvas")].every(isPainted)'
     assert chromium.becomes_true(is_whole), "the picture wasn't painted"
     chromium.call("Browser.crashGpuProcess")
     if not chromium.becomes_true("wasReset"):
