@@ -4,11 +4,11 @@ A slow puzzle of rain, stone and bats, in twelve caves. Press a cloud to send a 
 
 Point at a cloud, or tab to it, to see what its rain would do. Undo is unlimited, Hint gives the next rain or says how far to go back, and a win in the fewest possible rains earns a star. The keys are 1 to 5, U, R, H, C and ?. Progress is kept in the browser, and tabs that are in the same cave share one game.
 
-It's written in Stet and drawn on a 2D canvas. Stet's pages are experimental, and this one has been tried only in Chromium. You need Node 22.15 or later, and Chromium for the tests.
+It's written in Stet and drawn on a 2D canvas. Stet's pages are experimental, and this one has been tried only in Chromium. You need Node 22.15 or later, and Chromium for the tests. The script in test/ needs Python too.
 
     stet run --watch    # serves the page, and prints its address
     stet prove          # proves the claims
-    stet test           # runs the tests
+    stet test           # runs the tests, and with --scripts that script
     stet release        # writes the site to site/dist
 
 ## The rules
@@ -55,6 +55,7 @@ These hold for any cave and any rains, for calls that return. site/src/rules/law
 - That no forecast's number is under a tag or another number, for every rain in every cave, at eight sizes of label.
 - The picture of every cave, by reading pixels: the stones, their tags and the bats' way through one winning game, the red cells after one lost game, and the drains and their forecast numbers in one position. The clouds, the forecast's stones and a falling rain are read only in the first cave, and grains in the river only in the fourth.
 - The page: its words and keys, interrupted rains, and damaged or full storage.
+- That a cave is in sight when it's entered in a small window, and that every canvas is painted again after the browser resets its graphics.
 - Which notes a rain plays. Nobody has checked them by ear.
 
 Indexes, sums and crack numbers that the compiler can't prove safe are checked at run time.

@@ -31,13 +31,21 @@ pub view Chooser(on.close) {
             on.close()
           }
         >
-          <canvas aria-hidden="true" on.mount={draw_thumbnail(element, level)}></canvas>
+          <canvas aria-hidden="true" on.mount={await keep_thumbnail(element, level)}></canvas>
           <strong>"{number + 1}. {level.title}"</strong>
           <small class.won={best is not none}>{words.standing(best, level.par)}</small>
         </button>
       }
     </div>
   </dialog.Dialog>
+}
+
+// A browser wipes every canvas when it resets its graphics.
+fn keep_thumbnail(canvas: HTMLCanvasElement, level: Level) {
+  loop {
+    draw_thumbnail(canvas, level)
+    _ = await canvas.next_contextrestored()
+  }
 }
 
 fn draw_thumbnail(canvas: HTMLCanvasElement, level: Level) {

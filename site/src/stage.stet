@@ -31,12 +31,16 @@ pub view Stage() {
     ResizeObserver(_ => measure(stage)).observe(stage)
   }
 
-  task paint_backdrop {
+  fn paint_backdrop() {
+    pen = fresh_pen(document.element("canvas#backdrop"), @framing) else return
+    draw_backdrop(pen, play.level.cave, @framing)
+  }
+
+  task follow_cave {
     restart on @size, play.level.id
 
     await next_draw()
-    pen = fresh_pen(document.element("canvas#backdrop"), @framing) else return
-    draw_backdrop(pen, play.level.cave, @framing)
+    paint_backdrop()
   }
 
   fn animate(canvas: HTMLCanvasElement) {
@@ -48,7 +52,12 @@ pub view Stage() {
   }
 
   <div class="stage" on.mount={follow_size(element)}>
-    <canvas id="backdrop" aria-hidden="true"></canvas>
+    // A browser wipes every canvas when it resets its graphics.
+    <canvas
+      id="backdrop"
+      aria-hidden="true"
+      on.mount={element.on_contextrestored(_ => paint_backdrop())}
+    ></canvas>
     <canvas
       id="cave"
       role="img"
