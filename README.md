@@ -11,6 +11,17 @@ It's written in Stet and drawn on a 2D canvas. Stet's pages are experimental, an
     stet test           # runs the tests, and with --scripts that script
     stet release        # writes the site to site/dist
 
+## Open questions
+
+The spec doesn't settle these. Each says what the page does today, and then what it could do.
+
+- **Should Undo take back a Restart?** Restart, or the R key, drops a cave's rains at once and for good, though its record stays. It could be undone, or ask first.
+- **Should a rain sound with reduced motion?** It's over at once and silent, even with Sound on. Its notes could play as a chord.
+- **How should a finger ask for a forecast?** It shows while a cloud is held, but lifting the finger there rains. A first tap could forecast, and a second rain.
+- **Should a win scroll a phone?** It goes down to Next cave, so the bats leave out of sight. It could stay on the cave.
+- **Should more be rescued when storage goes wrong?** If any part of the saved text can't be read, every cave starts afresh, and that text is kept under "progress.unread". If a save fails and another tab then saves, the first tab says that it couldn't save, and what it plays is lost at a reload. Each cave could be saved by itself.
+- **May the Squeeze's twin stones stay so close?** The rim of one's mound covers a speck of the other's drain. The mound could be drawn narrower.
+
 ## The rules
 
 - Each crack's rain carries a fixed, whole number of mineral units, shown as grains in its cloud.
@@ -35,7 +46,7 @@ These hold for any cave and any rains, for calls that return. site/src/rules/law
 **Bats, winning and hints**
 
 - A passage that's found is open and unbroken from roost to mouth. If none is found, there is none.
-- A game is won exactly when every golden column is whole and there's a passage.
+- A game is won exactly when every golden column is whole and there's a passage. The count of those that are whole so far is only tested.
 - The solver's rains can all be played, they win, and no fewer do. If it finds none, no rains win.
 - A hint names the first rain of a quickest win, and its length. It says to undo only when the game can't be won, and then by the fewest rains that let it be won again, provided that the cave can be won at all. That the page never asks about a game that has gone on past its end is proved too, by Stet's experimental model of pages.
 
@@ -43,8 +54,8 @@ These hold for any cave and any rains, for calls that return. site/src/rules/law
 
 - The page's game is always just what its list of rains makes of the untouched cave, and none of them fell after a win or after the bats were shut in.
 - A rain is refused only when the game has ended. Undo takes back just the last rain, even one that's falling, and Restart takes back all. Which button or key calls each is only tested.
-- Saving a cave keeps all its rains, and taking it up from what was saved gives the same game. Damaged rains are played up to the first that can't be. The trip through JSON and the browser's storage is only tested.
-- Only rains that win set a record, which is the better of the old and new results. No other cave's rains or record change. A saved record that beats the par is damage, so it's ignored until a real win replaces it.
+- Saving a cave keeps all its rains, and taking it up from what was saved gives the same game. Saved rains that can be read are played up to the first that can't be played. The trip through JSON and the browser's storage is only tested, and so is which cave a reload opens.
+- Only rains that win set a record, which is the better of the old and new results. No other cave's rains or record change. A save replaces its own cave's rains, so that it keeps those of another tab is only tested. A saved record that beats the par is damage, so it's ignored until a real win replaces it.
 
 ## What's only tested
 
