@@ -100,12 +100,12 @@ def main():
     signal.alarm(120)
 
     files = functools.partial(http.server.SimpleHTTPRequestHandler, directory=os.environ["SITE"])
-    server = http.server.ThreadingHTTPServer(("127.0.0.1", int(os.environ["PORT"])), files)
+    server = http.server.ThreadingHTTPServer(("127.0.0.1", 0), files)
     threading.Thread(target=server.serve_forever, daemon=True).start()
     with tempfile.TemporaryDirectory(ignore_cleanup_errors=True) as profile:
         chromium = Chromium(program, profile)
         try:
-            chromium.open(os.environ["URL"])
+            chromium.open(f"http://127.0.0.1:{server.server_port}/")
             check(chromium)
         finally:
             chromium.close()
