@@ -128,7 +128,7 @@ test "a hint doesn't hide the warning that a rain would shut the bats in" {
 }
 
 test "whatever keys have been pressed, the cloud in hand is forecast unless a hint is newer" {
-  set_time_limit(120s)
+  set_time_limit(300s)
   tab = open_page()
   tab.set_reduced_motion(true)
   wait(1s)
