@@ -132,3 +132,17 @@ pub fn survives_a_reload(attempt: Attempt, take progress: Progress) -> Bool {
   (later.moves, later.deposits, later.rained, later.drained)
     == (now.moves, now.deposits, now.rained, now.drained)
 }
+
+// A slip on Restart costs nothing, even if it's pressed twice.
+pub fn survives_a_restart(take attempt: Attempt, is_pressed_twice: Bool) -> Bool {
+  require not attempt.moves().is_empty()
+  claim result
+
+  before = attempt.settled()
+  attempt.restart()
+  if is_pressed_twice { attempt.restart() }
+  attempt.undo()
+  after = attempt.settled()
+  (after.moves, after.deposits, after.rained, after.drained)
+    == (before.moves, before.deposits, before.rained, before.drained)
+}

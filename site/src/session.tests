@@ -25,17 +25,26 @@ type Step =
   | wait_a_moment
   | wait_out_the_rain
 
-// What a player would note down on paper.
+// The rains that a Restart dropped, which Undo brings back in the tab that did it.
+type Offer { tab: Int, rains: List<Int> }
+
+// What a player would note down on paper. `tab` is the one in use.
 type Notebook {
+  tab: Int = 0,
   place: Place = :first_drip,
   moves: [List<Int>; 2] = [[], []],
+  offers: Map<Place, Offer> = Map(),
   best: Map<Text, Int> = Map(),
   is_falling: Bool = false,
 }
 
+fn Notebook.offered(self, tab: Int, place: Place) -> List<Int> {
+  if @offers.get(place) is some(offer) and offer.tab == tab { offer.rains } else { [] }
+}
+
 fn Notebook.note(edit self, step: Step) {
   if step != :wait_a_moment { @is_falling = false }
-  id = levels[@place.number].id
+  (id, tab, offered) = (levels[@place.number].id, @tab, @offered(@tab, @place))
   edit moves = @moves[Int(@place)]
   match step {
     :rain(crack, presses) => for _ in 0..presses {
@@ -45,11 +54,16 @@ fn Notebook.note(edit self, step: Step) {
         @best[id] = min(moves.size, @best.get(id) else moves.size)
       }
     }
-    :undo => _ = moves.pop()
-    :restart => moves.clear()
+    :undo => if moves.pop() is none { moves.extend(offered) }
+    :restart => if not moves.is_empty() {
+      @offers[@place] = Offer { tab, rains: replace(edit moves, []) }
+    }
     :enter(place) => @place = place
     :hint | :reload | :wait_a_moment | :wait_out_the_rain => {}
   }
+
+  if not @moves[Int(@place)].is_empty() { _ = @offers.swap_remove(@place) }
+  if step is :enter(_) | :reload { @offers.retain((_, offer) => offer.tab != tab) }
 }
 
 fn carry_out(tab: BrowserTab, step: Step) {
@@ -88,6 +102,12 @@ fn expect_saved(tab: BrowserTab, notes: Notebook) {
   }
 }
 
+fn expect_offer(tab: BrowserTab, offered: [Int], moves: [Int]) {
+  expect tab.is_disabled("Undo") == (offered.is_empty() and moves.is_empty())
+  expect news(tab).starts_with("Restarted. Undo brings back {offered.size} rain")
+    == not offered.is_empty()
+}
+
 // Takes each step, and then checks the page's figures and all that's saved against the notebook.
 fn follow(steps: [Step]) {
   tab = open_page()
@@ -103,6 +123,7 @@ fn follow(steps: [Step]) {
     ended = if notes.is_falling { moves.size - 1 } else { moves.size }
     expect figures(tab) == figures_after(level, moves[..ended])
     expect_saved(tab, notes)
+    expect_offer(tab, notes.offered(0, notes.place), moves)
   }
 }
 
@@ -130,8 +151,8 @@ test "any step may come during the rain that ends a game, or just after it" {
   follow([last_rains, pause, step, :wait_out_the_rain, :reload, :undo])
 }
 
-test "whichever of two tabs is used, no rain is lost, and each shows its cave's one game" {
-  set_time_limit(300s)
+// The same for two tabs, where each step names the tab that it's taken in.
+fn follow_in_two(steps: [(Int, Step)]) {
   tabs = [open_page(), open_page()]
   for tab in tabs {
     tab.set_frame_rate(2)
@@ -140,9 +161,9 @@ test "whichever of two tabs is used, no rain is lost, and each shows its cave's 
   }
 
   wait(1s)
-  var rng = random.new(each(0..2)), notes = Notebook {}, places = [Place.first_drip; 2]
-  for _ in 0..50 {
-    (used, step) = (rng.below(2), draw_step(edit rng))
+  var notes = Notebook {}, places = [Place.first_drip; 2]
+  for (used, step) in steps {
+    notes.tab = used
     notes.place = places[used]
 
     // A page opens in the cave that either tab saved last.
@@ -158,8 +179,29 @@ test "whichever of two tabs is used, no rain is lost, and each shows its cave's 
     expect_saved(tabs[used], notes)
     for at, place in places {
       expect figures(tabs[at]) == figures_after(levels[place.number], notes.moves[Int(place)])
+      expect_offer(tabs[at], notes.offered(at, place), notes.moves[Int(place)])
     }
   }
+}
+
+test "whichever of two tabs is used, no rain is lost, and each shows its cave's one game" {
+  set_time_limit(300s)
+  var rng = random.new(each(0..2)), steps = List<(Int, Step)>()
+  for _ in 0..50 { steps.push((rng.below(2), draw_step(edit rng))) }
+  follow_in_two(steps)
+}
+
+test "any step, in either tab, may come between a Restart and its Undo" {
+  set_time_limit(300s)
+  used = each(0, 1)
+  var steps = List<(Int, Step)>()
+  for between in [Step.rain(2, 1), :undo, :restart, :hint, :enter(:first_drip), :reload] {
+    steps.extend([(0, :rain(1, 2)), (0, :restart), (used, between), (0, :undo), (0, :undo)])
+  }
+
+  follow_in_two(
+    steps + [(0, :rain(1, 2)), (0, :restart), (used, :enter(:parting_ways)), (0, :undo)]
+  )
 }
 
 test "a rain that couldn't be saved is saved with the next one" {
