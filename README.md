@@ -15,7 +15,6 @@ It's written in Stet and drawn on a 2D canvas. Stet's pages are experimental, an
 
 The spec doesn't settle these. Each says what the page does today, and then what it could do.
 
-- **Should Undo take back a Restart?** Restart, or the R key, drops a cave's rains at once and for good, though its record stays. It could be undone, or ask first.
 - **Should a rain sound with reduced motion?** It's over at once and silent, even with Sound on. Its notes could play as a chord.
 - **How should a finger ask for a forecast?** It shows while a cloud is held, but lifting the finger there rains. A first tap could forecast, and a second rain.
 - **Should a win scroll a phone?** It goes down to Next cave, so the bats leave out of sight. It could stay on the cave.
@@ -30,6 +29,10 @@ The spec doesn't settle these. Each says what the page does today, and then what
 - Water follows the cave as it stood when the rain began, so a new column diverts only later rains.
 - A fork halves the units, and an odd one goes left. Streams that meet make one drip.
 - Bats need open cells that share sides, all the way from their roost to the cave's mouth. Shutting them in stops play until it's undone, even if that rain finished the last golden column.
+
+## How the page plays
+
+- **Undo takes back a Restart,** and saves all the rains that it brings back, with a falling one as ended. A Restart with no rains to drop changes nothing. The offer stands through hints and forecasts, and ends when this cave's rains change in any tab, when a cave is entered, or at a reload. If Undo finds rains that this tab hadn't heard of yet, it shows them and changes nothing.
 
 ## What's proved
 
@@ -54,6 +57,7 @@ These hold for any cave and any rains, for calls that return. site/src/rules/law
 
 - The page's game is always just what its list of rains makes of the untouched cave, and none of them fell after a win or after the bats were shut in.
 - A rain is refused only when the game has ended. Undo takes back just the last rain, even one that's falling, and Restart takes back all. Which button or key calls each is only tested.
+- Undo straight after one Restart, or two, gives back just the game that was there. If any rains that can be played have been saved in that cave since, it leaves all that's saved as it is. A new rain ends the offer, and a cave that's taken up from what was saved has none. That the page takes it up again when another tab plays is only tested.
 - Saving a cave keeps all its rains, and taking it up from what was saved gives the same game. Saved rains that can be read are played up to the first that can't be played. The trip through JSON and the browser's storage is only tested, and so is which cave a reload opens.
 - Only rains that win set a record, which is the better of the old and new results. No other cave's rains or record change. A save replaces its own cave's rains, so that it keeps those of another tab is only tested. A saved record that beats the par is damage, so it's ignored until a real win replaces it.
 

@@ -30,7 +30,7 @@ test "the golden columns don't win while the bats are shut in, and Undo lets the
   expect figures(tab) == "0 of 2 | Open | 4,000 | 3,000 | 12 | 8 | 4"
   tab.click("Restart")
   expect figures(tab) == "0 of 2 | Open | 0 | 3,000 | 0 | 0 | 0"
-  expect tab.is_disabled("Undo") and tab.is_disabled("Restart")
+  expect tab.is_enabled("Undo") and tab.is_disabled("Restart")
 }
 
 test "the page fits a phone" {

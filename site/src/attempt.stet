@@ -5,22 +5,26 @@ import ./rules/game { Game, replay }
 import ./rules/laws
 
 // `falling` is the crack that a rain is going down. Until it ends, `game` is the cave as it stood
-// when the rain began.
+// when the rain began. `dropped` has the rains that a Restart has just taken, for Undo to bring back.
 pub type Attempt {
   pub readonly level_number: Int,
   pub readonly game: Game,
   pub readonly falling: Int? = none,
+  pub readonly dropped: List<Int> = [],
 }
   claim 0 <= @level_number < levels.size and identical(@game.cave.value, levels[@level_number].cave)
   // No rain is ever played after the game's end, so a replay of these rains leaves none out.
   claim @game.is_fair()
   claim if @falling is some(crack) { laws.may_rain(@game.cave, @game.deposits, crack) }
+  // Dropped rains are kept only until there's a new one, so they never take the place of any.
+  claim @dropped.is_empty() or (@game.moves.is_empty() and @falling is none)
+  claim laws.may_play(@game.cave, laws.untouched(@game.cave), @dropped)
 
 // Takes up a cave where its saved rains left it.
 pub fn Attempt.new(progress: Progress, level_number: Int) -> Attempt {
   require 0 <= level_number < levels.size
   spec level = levels[level_number]
-  claim result.level_number == level_number and result.falling is none
+  claim result.level_number == level_number and result.falling is none and result.dropped.is_empty()
   claim if progress.moves.get(level.id) is none { result.game.moves.is_empty() }
   claim if progress.moves.get(level.id) is some(saved) {
     result.game.moves.size <= saved.size and result.game.moves == saved[..result.game.moves.size]
@@ -60,6 +64,7 @@ fn Attempt.settled(self) -> Game {
 
 pub fn Attempt.finish_rain(edit self) {
   claim @level_number == old @level_number and @falling is none and @game.moves == old @moves()
+  claim @dropped == old @dropped
 
   if @falling.take() is some(crack) { @game.rain(crack) }
 }
@@ -78,6 +83,7 @@ pub fn Attempt.begin_rain(edit self, crack: Int) -> Bool {
   @finish_rain()
   if @game.outcome() != :growing { return false }
   @falling = crack
+  @dropped = []
   true
 }
 
@@ -94,9 +100,31 @@ pub fn Attempt.undo(edit self) {
 
 pub fn Attempt.restart(edit self) {
   claim @level_number == old @level_number and @moves().is_empty()
+  claim if old @moves().is_empty() { identical(self, old self) } else { @dropped == old @moves() }
 
+  moves = @moves()
+  if moves.is_empty() { return }
   @game = Game(levels[@level_number].cave)
   @falling = none
+  @dropped = moves
+}
+
+// Brings back the dropped rains, and saves them. If another tab has played this cave since, its
+// rains are taken up instead.
+pub fn Attempt.undo_restart(edit self, edit progress: Progress) {
+  spec latest = Attempt(old progress, old @level_number).game.moves
+  claim @level_number == old @level_number and @falling is none and @dropped.is_empty()
+  claim if latest.is_empty() {
+    @game.moves == old @dropped and progress.moves.get(levels[@level_number].id) == old @dropped
+  } else {
+    @game.moves == latest and identical(progress, old progress)
+  }
+
+  dropped = copy @dropped
+  self = Attempt(progress, @level_number)
+  if not @game.moves.is_empty() { return }
+  @game = replay(levels[@level_number].cave, dropped)
+  @save_in(edit progress)
 }
 
 // A rain is saved as it begins, so that leaving in the middle of one loses nothing.
@@ -134,14 +162,15 @@ pub fn survives_a_reload(attempt: Attempt, take progress: Progress) -> Bool {
 }
 
 // A slip on Restart costs nothing, even if it's pressed twice.
-pub fn survives_a_restart(take attempt: Attempt, is_pressed_twice: Bool) -> Bool {
+pub fn survives_a_restart(take attempt: Attempt, take progress: Progress, is_pressed_twice: Bool) -> Bool {
   require not attempt.moves().is_empty()
   claim result
 
   before = attempt.settled()
   attempt.restart()
   if is_pressed_twice { attempt.restart() }
-  attempt.undo()
+  attempt.save_in(edit progress)
+  attempt.undo_restart(edit progress)
   after = attempt.settled()
   (after.moves, after.deposits, after.rained, after.drained)
     == (before.moves, before.deposits, before.rained, before.drained)

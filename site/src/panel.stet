@@ -21,6 +21,7 @@ fn commentary() -> Text {
   }
 
   var sentences = List<Text>()
+  if not play.dropped.is_empty() { sentences.push(words.offer(play.dropped.size)) }
   if play.hint is some(hint) { sentences.push(words.advice(hint)) }
   if play.in_hand is some(crack) { sentences.push(words.forecast(play.game, crack)) }
   if not sentences.is_empty() { return sentences.join(" ") }
@@ -69,7 +70,7 @@ view Controls() {
   <div class="controls">
     <button
       class.primary={play.outcome == :bats_shut_in}
-      disabled={is_untouched}
+      disabled={is_untouched and play.dropped.is_empty()}
       on.click={play.undo()}
     >
       <Icon name={icons.undo_2}/>"Undo"

@@ -12,6 +12,7 @@ pub live level = levels[@level_number]
 pub live game = session.current.game
 pub live falling = session.current.falling
 pub live moves = session.current.moves()
+pub live dropped = session.current.dropped
 pub live hint = session.hint
 pub live outcome = @game.outcome()
 
@@ -73,12 +74,14 @@ pub fn ask_for_hint() {
 }
 
 pub fn undo() {
+  if not @dropped.is_empty() { return session.undo_restart() }
   var next = copy session.current
   next.undo()
   take_up(next)
 }
 
 pub fn restart() {
+  if @moves.is_empty() { return }
   var next = copy session.current
   next.restart()
   take_up(next)

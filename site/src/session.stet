@@ -27,6 +27,16 @@ pub fn take_up(next: Attempt) {
   @saved.change(it => next.save_in(edit it))
 }
 
+// This goes by the newest saved progress, since another tab's save may not have been heard yet.
+pub fn undo_restart() {
+  restarted = copy @current
+  show(@saved.change(it => {
+    var next = copy restarted
+    next.undo_restart(edit it)
+    next
+  }))
+}
+
 // Shows what another tab has played in this cave, so that a move here adds to it.
 fn catch_up() {
   latest = Attempt(@progress, @current.level_number)

@@ -140,5 +140,12 @@ test "whatever keys have been pressed, the cloud in hand is forecast unless a hi
   expect news(tab).starts_with("Try crack 1.") == (before == "h")
   tab.press("h")
   tab.press(after)
-  expect news(tab).starts_with(if after == "h" { "Try crack 1." } else { "Crack 3 brings 3 units" })
+
+  // After "u" there's no rain left for a Restart to drop, so the hint stays.
+  expect news(tab).starts_with(match (before, after) {
+    (_, "h") | ("u", "r") => "Try crack 1."
+    ("h", "r") => "Restarted. Undo brings back 1 rain. Crack 3 brings 3 units"
+    ("1", "r") => "Restarted. Undo brings back 2 rains. Crack 3 brings 3 units"
+    else => "Crack 3 brings 3 units"
+  })
 }

@@ -33,6 +33,8 @@ pub fn forecast(game: Game, crack: Int) -> Text {
   "Crack {crack + 1} brings {units(brought)}: {brought - drained} for the stones, and {drained} for the river.{warning}"
 }
 
+pub fn offer(dropped: Int) -> Text { "Restarted. Undo brings back {rains(dropped)}." }
+
 pub fn advice(hint: Hint) -> Text {
   match hint {
     :rain_on(crack, to_go) => "Try crack {crack + 1}. You can win in {rains(to_go)} from here."
