@@ -2,8 +2,9 @@
 import test_tabs { BrowserTab, TestColor, css, open_blank_tab, wait }
 
 // Opens the page at a low frame rate, which makes long waits cheap.
-pub fn open_page() -> BrowserTab {
+pub fn open_page(has_touch_screen: Bool = false) -> BrowserTab {
   tab = open_blank_tab()
+  if has_touch_screen { tab.add_touch_screen() }
   tab.set_frame_rate(4)
   tab.visit("/")
   wait(1s)
