@@ -1,6 +1,8 @@
 // Playing with a finger.
-import test_tabs { BrowserTab, wait }
-import ./driver { cloud, figures, news, open_page }
+import random
+import test_tabs { BrowserTab, css, wait }
+import ./caves/model { play_model }
+import ./driver { choose_cave, cloud, figures, news, open_page }
 
 with test_tabs
 
@@ -26,4 +28,89 @@ test "a first tap forecasts, and each later one on that cloud rains" {
   expect news(tab).contains("Crack 2 brings 1 unit: 1 for the stones, and 0 for the river.")
   tap_on(tab, [1, 1, 1, 1])
   expect figures(tab) == "2 of 2 | Open | 3,000 | 3,000 | 9 | 6 | 3"
+}
+
+type Gesture = tap(Int) | click(Int) | key(Int) | enter_on(Int) | hint | rock | undo | enter_cave
+
+fn draw_gesture(edit rng: random.Rng) -> Gesture {
+  crack = 1 + rng.below(3)
+  others: List<Gesture> = [
+    :click(crack),
+    :key(crack),
+    :enter_on(crack),
+    :hint,
+    :rock,
+    :undo,
+    :undo,
+    :undo,
+    :enter_cave,
+  ]
+  others.get(rng.below(20)) else :tap(crack)
+}
+
+fn tap_the_rock(tab: BrowserTab) {
+  tab.finger_down(css("#cave"), 10.0, 200.0)
+  tab.finger_up()
+}
+
+fn make_gesture(tab: BrowserTab, gesture: Gesture) {
+  match gesture {
+    :tap(crack) => tab.tap(cloud(crack))
+    :click(crack) => tab.click(cloud(crack))
+    :key(crack) => tab.press("{crack}")
+    :enter_on(crack) => tab.press_in(cloud(crack), "enter")
+    :hint => if tab.is_enabled("Hint") { tab.tap("Hint") }
+    :rock => tap_the_rock(tab)
+    :undo => tab.press("u")
+    :enter_cave => choose_cave(tab, 1)
+  }
+}
+
+// The first cave's rains and its chosen cloud, as the rules give them.
+type Notebook { moves: List<Int> = [], chosen: Int? = none }
+
+fn Notebook.is_growing(self) -> Bool { play_model("first-drip", @moves).outcome() == :growing }
+
+fn Notebook.rain(edit self, crack: Int) {
+  if @is_growing() { @moves.push(crack - 1) }
+}
+
+fn Notebook.note(edit self, gesture: Gesture, said: Str) {
+  match gesture {
+    :tap(crack) => if @chosen == crack { @rain(crack) } else { @chosen = crack }
+    :click(crack) | :key(crack) | :enter_on(crack) => @rain(crack)
+    :hint => if not said.starts_with("The stones have met") {
+      @chosen = [1, 2, 3].first_where(crack => said.starts_with("Try crack {crack}."))
+    }
+    :rock | :enter_cave => @chosen = none
+    :undo => _ = @moves.pop()
+  }
+}
+
+test "whatever a finger, a mouse and the keys do, a tap rains only on the chosen cloud" {
+  set_time_limit(300s)
+  tab = open_phone()
+  tab.set_reduced_motion(true)
+  wait(1s)
+  var rng = random.new(each(0..3)), notes = Notebook {}
+  for _ in 0..70 {
+    gesture = draw_gesture(edit rng)
+    make_gesture(tab, gesture)
+    wait(500ms)
+    notes.note(gesture, news(tab))
+    model = play_model("first-drip", notes.moves)
+    years = (notes.moves.size * 1000).with_commas()
+    expect figures(tab).ends_with(
+      "| {years} | 3,000 | {model.kept + model.drained} | {model.kept} | {model.drained}"
+    )
+
+    if gesture is :tap(crack) and notes.is_growing() {
+      would_shut = play_model("first-drip", notes.moves + [crack - 1]).outcome() == :bats_shut_in
+      expect news(tab).contains("Crack {crack} brings")
+      expect news(tab).contains("It would shut the bats in!") == would_shut
+      expect news(tab).ends_with("Tap cloud {crack} again to make it rain.")
+    }
+
+    if gesture is :rock { expect not news(tab).contains("Tap cloud") }
+  }
 }
