@@ -2,7 +2,7 @@
 
 A slow puzzle of rain, stone and bats, in twelve caves. Press a cloud to send a thousand years of rain down its crack. Make a column of every golden spike and its mound, and leave the bats a way out.
 
-Point at a cloud, or tab to it, to see what its rain would do. Undo is unlimited, Hint gives the next rain or says how far to go back, and a win in the fewest possible rains earns a star. The keys are 1 to 5, U, R, H, C and ?. Progress is kept in the browser, and tabs that are in the same cave share one game.
+Point at a cloud, or tab to it, to see what its rain would do. With a finger, tap once to look and again to rain. Undo is unlimited, Hint gives the next rain or says how far to go back, and a win in the fewest possible rains earns a star. The keys are 1 to 5, U, R, H, C and ?. Progress is kept in the browser, and tabs that are in the same cave share one game.
 
 It's written in Stet and drawn on a 2D canvas. Stet's pages are experimental, and this one has been tried only in Chromium. You need Node 22.15 or later, and Chromium for the tests. The script in test/ needs Python too.
 
@@ -16,7 +16,6 @@ It's written in Stet and drawn on a 2D canvas. Stet's pages are experimental, an
 The spec doesn't settle these. Each says what the page does today, and then what it could do.
 
 - **Should a rain sound with reduced motion?** It's over at once and silent, even with Sound on. Its notes could play as a chord.
-- **How should a finger ask for a forecast?** It shows while a cloud is held, but lifting the finger there rains. A first tap could forecast, and a second rain.
 - **Should a win scroll a phone?** It goes down to Next cave, so the bats leave out of sight. It could stay on the cave.
 - **Should more be rescued when storage goes wrong?** If any part of the saved text can't be read, every cave starts afresh, and that text is kept under "progress.unread". If a save fails and another tab then saves, the first tab says that it couldn't save, and what it plays is lost at a reload. Each cave could be saved by itself.
 - **May the Squeeze's twin stones stay so close?** The rim of one's mound covers a speck of the other's drain. The mound could be drawn narrower.
@@ -33,6 +32,8 @@ The spec doesn't settle these. Each says what the page does today, and then what
 ## How the page plays
 
 - **Undo takes back a Restart,** and saves all the rains that it brings back, with a falling one as ended. A Restart with no rains to drop changes nothing. The offer stands through hints and forecasts, and ends when this cave's rains change in any tab, when a cave is entered, or at a reload. If Undo finds rains that this tab hadn't heard of yet, it shows them and changes nothing.
+- **A finger's first tap chooses a cloud,** and its forecast stays. A tap on the chosen cloud rains, even during another rain, and it stays chosen. No forecast shows while a rain falls, so until that ends the chosen cloud only shines. A tap elsewhere on the picture, or entering a cave, leaves none chosen. A mouse, a pen and the keys rain at one press.
+- **A Hint chooses the cloud that it names,** or none. If it wasn't a finger that asked, that choice goes when the hint does.
 
 ## What's proved
 

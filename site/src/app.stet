@@ -25,6 +25,8 @@ fn carry_out(request: Request) {
 }
 
 fn press_key(event: KeyEvent) {
+  play.begin_press(false)
+
   // A key that's held a little too long shouldn't pour many rains.
   if event.repeat { return }
   if @listener.press(event, keys.commands) is some(request) { carry_out(request) }
@@ -39,7 +41,7 @@ task show_new_cave {
 }
 
 view Page() {
-  <main class="dark" on.keydown={press_key(event)}>
+  <main class="dark" on.keydown={press_key(event)} on.pointerdown={play.begin_press(event.touch)}>
     <header>
       <h1>"When the Stones Meet"</h1>
       <div class="tools">

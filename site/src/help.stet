@@ -17,6 +17,9 @@ pub view Help(on.close) {
       <Rule name="Rain.">
         "Each grain in a cloud is a unit of mineral. Point at a cloud to see where its units would go."
       </Rule>
+      <Rule name="Taps.">
+        "On a touch screen, tap a cloud once to see where its units would go, and tap it again to make it rain."
+      </Rule>
       <Rule name="Drips.">
         "A spike keeps one unit of each rain that reaches it, which adds a cell to the spike and a cell to its mound. The rest overflows down the blue channel, until it's spent or drains into the river."
       </Rule>

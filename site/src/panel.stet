@@ -17,13 +17,19 @@ pub view Panel() {
 
 fn commentary() -> Text {
   if play.falling is some(crack) {
-    return "A thousand years of rain run down crack {crack + 1}…"
+    report = "A thousand years of rain run down crack {crack + 1}…"
+    if play.fingered is some(next) and next != crack { return "{report} {words.second_tap(next)}" }
+    return report
   }
 
   var sentences = List<Text>()
   if not play.dropped.is_empty() { sentences.push(words.offer(play.dropped.size)) }
   if play.hint is some(hint) { sentences.push(words.advice(hint)) }
-  if play.in_hand is some(crack) { sentences.push(words.forecast(play.game, crack)) }
+  if play.in_hand is some(crack) {
+    sentences.push(words.forecast(play.game, crack))
+    if play.fingered == crack { sentences.push(words.second_tap(crack)) }
+  }
+
   if not sentences.is_empty() { return sentences.join(" ") }
   "Press a cloud to make it rain. The number over a spike counts the drips that it still needs."
 }

@@ -25,15 +25,29 @@ var pointed: Int? = none
 // A hint takes the forecast from that cloud, until the hint goes or a cloud is pointed at anew.
 var is_hint_newer = false
 
-pub live in_hand = if @is_hint_newer and @hint is not none { none } else { @pointed }
+// Whether the latest press was a finger's. Not every browser's click says so.
+var is_by_finger = false
+
+// A hint that wasn't asked for by a finger chooses its cloud only for as long as it stands, so that
+// it leaves no forecast behind for a mouse.
+type Choice = nothing | by_finger(Int) | by_hint
+
+var choice = Choice.nothing
+
+live hinted = if @hint is some(:rain_on(crack, _)) { some(crack) } else { none }
+pub live fingered = if @choice is :by_finger(crack) { some(crack) } else { none }
+
+// The cloud that a tap would rain from.
+pub live chosen = if @choice == :by_hint { @hinted } else { @fingered }
+
+pub live in_hand = if @is_hint_newer and @hint is not none { none } else { @pointed else @fingered }
 
 // The crack whose forecast is showing.
 pub live aimed = crack_to_forecast()
 
 fn crack_to_forecast() -> Int? {
   if @falling is not none or @outcome != :growing { return none }
-  if @in_hand is none and @hint is some(:rain_on(crack, _)) { return crack }
-  @in_hand
+  @in_hand else @chosen
 }
 
 pub fn point_at(crack: Int) {
@@ -44,6 +58,23 @@ pub fn point_at(crack: Int) {
 pub fn point_away_from(crack: Int) {
   if @pointed == crack { @pointed = none }
 }
+
+pub fn begin_press(is_by_finger: Bool) { @is_by_finger = is_by_finger }
+
+// A finger can't point, so its first tap only chooses.
+pub fn press_cloud(crack: Int) {
+  if not @is_by_finger { return rain(crack) }
+  was_chosen = @chosen == crack
+  @choice = :by_finger(crack)
+  @is_hint_newer = false
+
+  // The tap may have given its cloud the focus, which would keep the forecast after the choice
+  // went.
+  @pointed = none
+  if was_chosen { rain(crack) }
+}
+
+pub fn choose_no_cloud() { @choice = :nothing }
 
 pub fn rain(crack: Int) {
   finish_rain()
@@ -71,6 +102,7 @@ task let_rain_fall {
 pub fn ask_for_hint() {
   @is_hint_newer = true
   session.ask_for_hint()
+  @choice = if @is_by_finger and @hinted is some(crack) { :by_finger(crack) } else { :by_hint }
 }
 
 pub fn undo() {
@@ -89,5 +121,6 @@ pub fn restart() {
 
 pub fn enter(number: Int) {
   @pointed = none
+  choose_no_cloud()
   take_up(Attempt(session.progress, number))
 }

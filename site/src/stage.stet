@@ -16,6 +16,7 @@ fn instant(frame_time: F64) -> Instant {
     seconds: if motion.is_reduced { 0.0 } else { frame_time / 1000.0 },
     rain: play.falling.map(crack => Rainfall(play.game, crack, depth: play.depth)),
     aimed: play.aimed,
+    lit: if play.falling is none { play.aimed } else { play.chosen },
   }
 }
 
@@ -63,6 +64,7 @@ pub view Stage() {
       role="img"
       aria-label={words.describe(play.game)}
       on.mount={await animate(element)}
+      on.pointerup={if event.touch { play.choose_no_cloud() }}
     ></canvas>
     for at, crack in play.level.cave.cracks key at {
       <CloudButton number={at} crack={crack} framing={@framing}/>
@@ -81,7 +83,7 @@ view CloudButton(number: Int, crack: Crack, framing: Frame) {
     style.top="{corner.y}px"
     style.width="{4.8 * framing.scale}px"
     style.height="{6.6 * framing.scale}px"
-    on.click={play.rain(number)}
+    on.click={play.press_cloud(number)}
     on.pointerenter={play.point_at(number)}
     on.pointerleave={play.point_away_from(number)}
     on.focus={play.point_at(number)}

@@ -2,7 +2,7 @@
 import random
 import test_tabs { BrowserTab, css, wait }
 import ./caves/model { play_model }
-import ./driver { choose_cave, cloud, figures, news, open_page }
+import ./driver { choose_cave, cloud, color_in_cave, figures, news, open_page, rain_on }
 
 with test_tabs
 
@@ -18,6 +18,11 @@ fn tap_on(tab: BrowserTab, cracks: [Int]) {
   wait(6s)
 }
 
+fn tap_the_rock(tab: BrowserTab) {
+  tab.finger_down(css("#cave"), 10.0, 200.0)
+  tab.finger_up()
+}
+
 test "a first tap forecasts, and each later one on that cloud rains" {
   tab = open_phone()
   tap_on(tab, [1])
@@ -28,6 +33,65 @@ test "a first tap forecasts, and each later one on that cloud rains" {
   expect news(tab).contains("Crack 2 brings 1 unit: 1 for the stones, and 0 for the river.")
   tap_on(tab, [1, 1, 1, 1])
   expect figures(tab) == "2 of 2 | Open | 3,000 | 3,000 | 9 | 6 | 3"
+}
+
+test "a hint chooses its cloud, a tap on the rock leaves none chosen, and a mouse rains at once" {
+  tab = open_phone()
+  tab.tap("Hint")
+  tap_on(tab, [1])
+  expect figures(tab).ends_with("1,000 | 3,000 | 3 | 2 | 1")
+  tap_the_rock(tab)
+  expect news(tab).starts_with("Press a cloud")
+  tap_on(tab, [1])
+  expect figures(tab).ends_with("1,000 | 3,000 | 3 | 2 | 1")
+  rain_on(tab, [2])
+  expect figures(tab).ends_with("2,000 | 3,000 | 4 | 3 | 1")
+}
+
+test "a hint from a key chooses its cloud too, but leaves no unseen choice behind" {
+  tab = open_phone()
+  is_undone = each(false, true)
+  for key in ["2", "h"] { tab.press(key) }
+  if is_undone { tab.press("u") }
+  tap_on(tab, [1])
+  expect figures(tab).ends_with(if is_undone { "| 0 | 0 | 0" } else { "| 4 | 3 | 1" })
+}
+
+test "a tap on another cloud during a rain only chooses it, and its forecast follows the rain" {
+  tab = open_phone()
+  for crack in [1, 1, 2] { tab.tap(cloud(crack)) }
+  expect news(tab)
+    == "A thousand years of rain run down crack 1… Tap cloud 2 again to make it rain."
+  wait(6s)
+  expect figures(tab).ends_with("1,000 | 3,000 | 3 | 2 | 1")
+  expect news(tab).starts_with("Crack 2 brings 1 unit")
+}
+
+test "the picture keeps a chosen cloud's forecast, until the rock is tapped" {
+  tab = open_page(has_touch_screen: true)
+  tap_on(tab, [2])
+  expect color_in_cave(tab, 18.3, 11.5).b > 200
+  tap_the_rock(tab)
+  wait(1s)
+  expect color_in_cave(tab, 18.3, 11.5).a == 0
+}
+
+test "the longest news doesn't move the buttons from under a finger" {
+  tab = open_page(has_touch_screen: true)
+  place = tab.bounding_box("Hint")
+  for key in ["1", "1", "r", "h"] { tab.press(key) }
+  tab.tap(cloud(3))
+  expect news(tab).starts_with("Restarted.") and news(tab).ends_with("to make it rain.")
+  expect tab.bounding_box("Hint") == place
+}
+
+test "How to play explains the two taps" {
+  tab = open_phone()
+  tab.tap("How to play")
+  expect tab.has_text(
+    css(".help"),
+    "tap a cloud once to see where its units would go, and tap it again",
+  )
 }
 
 type Gesture = tap(Int) | click(Int) | key(Int) | enter_on(Int) | hint | rock | undo | enter_cave
@@ -46,11 +110,6 @@ fn draw_gesture(edit rng: random.Rng) -> Gesture {
     :enter_cave,
   ]
   others.get(rng.below(20)) else :tap(crack)
-}
-
-fn tap_the_rock(tab: BrowserTab) {
-  tab.finger_down(css("#cave"), 10.0, 200.0)
-  tab.finger_up()
 }
 
 fn make_gesture(tab: BrowserTab, gesture: Gesture) {

@@ -33,6 +33,8 @@ pub fn forecast(game: Game, crack: Int) -> Text {
   "Crack {crack + 1} brings {units(brought)}: {brought - drained} for the stones, and {drained} for the river.{warning}"
 }
 
+pub fn second_tap(crack: Int) -> Text { "Tap cloud {crack + 1} again to make it rain." }
+
 pub fn offer(dropped: Int) -> Text { "Restarted. Undo brings back {rains(dropped)}." }
 
 pub fn advice(hint: Hint) -> Text {
