@@ -1,5 +1,5 @@
 // Helpers for the page's tests.
-import test_tabs { BrowserTab, TestColor, css, open_blank_tab, wait }
+import test_tabs { BoundingBox, BrowserTab, TestColor, css, open_blank_tab, wait }
 
 // Opens the page at a low frame rate, which makes long waits cheap.
 pub fn open_page(has_touch_screen: Bool = false) -> BrowserTab {
@@ -49,3 +49,16 @@ pub fn choose_cave(tab: BrowserTab, number: Int) {
   tab.click("Caves")
   tab.click(css(".caves button:nth-child({number})"))
 }
+
+pub fn is_inside(inner: BoundingBox, outer: BoundingBox) -> Bool {
+  (outer.x <= inner.x and inner.x + inner.width <= outer.x + outer.width)
+    and (outer.y <= inner.y and inner.y + inner.height <= outer.y + outer.height)
+}
+
+// Whether all of an element is in a window of this size, without scrolling.
+pub fn is_in_sight(tab: BrowserTab, target: Str, width: Int, height: Int) -> Bool {
+  window = BoundingBox { x: 0.0, y: 0.0, width: F64(width), height: F64(height) }
+  is_inside(tab.bounding_box(target), window)
+}
+
+pub fn warning_in_picture() -> Text { css(".stage p", text: "It would shut the bats in!") }

@@ -2,7 +2,10 @@
 import random
 import test_tabs { BrowserTab, css, wait }
 import ./caves/model { play_model }
-import ./driver { choose_cave, cloud, color_in_cave, figures, news, open_page, rain_on }
+import ./driver {
+  choose_cave, cloud, color_in_cave, figures, is_in_sight, news, open_page, rain_on,
+  warning_in_picture,
+}
 
 with test_tabs
 
@@ -46,6 +49,19 @@ test "a hint chooses its cloud, a tap on the rock leaves none chosen, and a mous
   expect figures(tab).ends_with("1,000 | 3,000 | 3 | 2 | 1")
   rain_on(tab, [2])
   expect figures(tab).ends_with("2,000 | 3,000 | 4 | 3 | 1")
+}
+
+test "the warning about the bats is in sight on a phone, before the tap that shuts them in" {
+  tab = open_phone()
+  tap_on(tab, [3, 3, 3])
+  expect figures(tab).ends_with("6 | 4 | 2")
+  tap_on(tab, [2])
+  expect figures(tab).ends_with("6 | 4 | 2")
+  expect tab.is_visible(warning_in_picture()) and is_in_sight(tab, warning_in_picture(), 360, 640)
+  tap_on(tab, [1])
+  expect not tab.is_visible(warning_in_picture())
+  tap_on(tab, [2, 2])
+  expect figures(tab) == "0 of 2 | Closed | 3,000 | 3,000 | 7 | 5 | 2"
 }
 
 test "a hint from a key chooses its cloud too, but leaves no unseen choice behind" {
