@@ -183,6 +183,7 @@ test "whatever a finger, a mouse and the keys do, a tap rains only on the chosen
       would_shut = play_model("first-drip", notes.moves + [crack - 1]).outcome() == :bats_shut_in
       expect news(tab).contains("Crack {crack} brings")
       expect news(tab).contains("It would shut the bats in!") == would_shut
+      expect tab.is_visible(warning_in_picture()) == would_shut
       expect news(tab).ends_with("Tap cloud {crack} again to make it rain.")
     }
 

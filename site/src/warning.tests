@@ -1,0 +1,75 @@
+// The warning in the picture, for a forecast that would shut the bats in.
+import test_tabs { BoundingBox, BrowserTab, css, wait }
+import ./caves/catalog { levels }
+import ./caves/model { Model }
+import ./driver { choose_cave, cloud, is_inside, open_page, warning_in_picture }
+import ./rules/cave { Cave }
+import ./shapes/frame { fit }
+import ./shapes/geometry { Point }
+
+with test_tabs
+
+// The cracks whose rains would shut the bats in, by the plain model.
+fn deadly_cracks(model: Model) -> List<Int> {
+  List.filled_by(model.crack_count(), crack => crack).filter(crack => {
+    var next = copy model
+    next.rain(crack)
+    next.outcome() == :bats_shut_in
+  })
+}
+
+// For each crack that can ever shut the bats in, a game where it would and which others would too.
+fn brinks(id: Str) -> List<(List<Int>, List<Int>)> {
+  var queue = Deque<(List<Int>, Model)>(), seen = Set.of([Model(id).rows])
+  var found = List<(List<Int>, List<Int>)>(), covered = Set<Int>()
+  queue.push_back(([], Model(id)))
+  while covered.size < Model(id).crack_count() and queue.pop_front() is some((moves, model)) {
+    if model.outcome() != :growing { continue }
+    deadly = deadly_cracks(model)
+    if deadly.any(crack => not covered.has(crack)) { found.push((moves, deadly)) }
+    for crack in deadly { _ = covered.add(crack) }
+    for crack in 0..model.crack_count() {
+      var next = copy model
+      next.rain(crack)
+      if seen.add(next.rows) { queue.push_back((moves + [crack], next)) }
+    }
+  }
+
+  found
+}
+
+// A cloud's middle is 3.7 rows over the ground, and its grains bob up to 0.32 above that. Every
+// number is lower still.
+fn expect_well_placed(tab: BrowserTab, cave: Cave, crack: Int) {
+  (picture, warning) = (tab.bounding_box(css("#cave")), tab.bounding_box(warning_in_picture()))
+  framing = fit(cave, picture.width, picture.height)
+  grains = framing.to_pixels(Point(F64(cave.cracks[crack].x) + 0.5, -4.02))
+  clearance = picture.y + grains.y - (warning.y + warning.height)
+  expect is_inside(warning, picture) and warning.height >= 12.0
+  expect warning.x < picture.x + grains.x < warning.x + warning.width
+  expect 0.0 <= clearance <= 2.0 * framing.scale + 6.0
+}
+
+test "in every cave, just the deadly clouds warn, close by and clear of all grains and numbers" {
+  set_time_limit(300s)
+  number = each(0..levels.size)
+  (level, tab) = (levels[number], open_page())
+  tab.set_reduced_motion(true)
+  choose_cave(tab, number + 1)
+  games = brinks(level.id)
+  expect not games.is_empty()
+  for (moves, deadly) in games {
+    tab.press("r")
+    for crack in moves { tab.press("{crack + 1}") }
+    for crack in 0..level.cave.cracks.size {
+      tab.focus(cloud(crack + 1))
+      expect tab.is_visible(warning_in_picture()) == deadly.has(crack)
+      if not deadly.has(crack) { continue }
+      for (width, height) in [(320, 568), (568, 320), (1280, 720), (360, 640)] {
+        tab.resize(width, height)
+        wait(250ms)
+        expect_well_placed(tab, level.cave, crack)
+      }
+    }
+  }
+}
