@@ -34,6 +34,7 @@ The spec doesn't settle these. Each says what the page does today, and then what
 - **Undo takes back a Restart,** and saves all the rains that it brings back, with a falling one as ended. A Restart with no rains to drop changes nothing. The offer stands through hints and forecasts, and ends when this cave's rains change in any tab, when a cave is entered, or at a reload. If Undo finds rains that this tab hadn't heard of yet, it shows them and changes nothing.
 - **A finger's first tap chooses a cloud,** and its forecast stays. A tap on the chosen cloud rains, even during another rain, and it stays chosen. No forecast shows while a rain falls, so until that ends the chosen cloud only shines. A tap elsewhere on the picture, or entering a cave, leaves none chosen. A mouse, a pen and the keys rain at one press.
 - **A Hint chooses the cloud that it names,** or none. If it wasn't a finger that asked, that choice goes when the hint does.
+- **A forecast that would shut the bats in says so** in the news, and over its cloud, clear of all grains and numbers.
 
 ## What's proved
 
@@ -50,6 +51,7 @@ These hold for any cave and any rains, for calls that return. site/src/rules/law
 **Bats, winning and hints**
 
 - A passage that's found is open and unbroken from roost to mouth. If none is found, there is none.
+- The check behind a forecast's warning is true exactly when that rain would leave the bats no passage. That the news and the picture show it for the right cloud is only tested.
 - A game is won exactly when every golden column is whole and there's a passage. The count of those that are whole so far is only tested.
 - The solver's rains can all be played, they win, and no fewer do. If it finds none, no rains win.
 - A hint names the first rain of a quickest win, and its length. It says to undo only when the game can't be won, and then by the fewest rains that let it be won again, provided that the cave can be won at all. That the page never asks about a game that has gone on past its end is proved too, by Stet's experimental model of pages.

@@ -9,6 +9,7 @@ import ./play
 import ./rules/cave { Crack }
 import ./shapes/channels { cloud_over }
 import ./shapes/frame { Frame, fit }
+import ./shapes/labels { place_warning }
 import ./words
 
 fn instant(frame_time: F64) -> Instant {
@@ -69,6 +70,9 @@ pub view Stage() {
     for at, crack in play.level.cave.cracks key at {
       <CloudButton number={at} crack={crack} framing={@framing}/>
     }
+    if play.aimed is some(at) and play.game.would_shut_bats_in(at) {
+      <Warning crack={play.level.cave.cracks[at]} framing={@framing}/>
+    }
   </div>
 }
 
@@ -89,4 +93,18 @@ view CloudButton(number: Int, crack: Crack, framing: Frame) {
     on.focus={play.point_at(number)}
     on.blur={play.point_away_from(number)}
   ></button>
+}
+
+view Warning(crack: Crack, framing: Frame) {
+  banner = place_warning(crack, framing)
+
+  <div
+    class="warning"
+    style.--x="{banner.x}px"
+    style.--height="{banner.height}px"
+    style.--tail="{banner.tail}px"
+    style.top="{banner.top}px"
+  >
+    <p>{words.bat_warning}</p>
+  </div>
 }

@@ -56,6 +56,9 @@ test "in every cave, just the deadly clouds warn, close by and clear of all grai
   (level, tab) = (levels[number], open_page())
   tab.set_reduced_motion(true)
   choose_cave(tab, number + 1)
+
+  // A resize mustn't slide a cloud out from under the mouse, which would end its forecast.
+  tab.hover(css("h1"))
   games = brinks(level.id)
   expect not games.is_empty()
   for (moves, deadly) in games {

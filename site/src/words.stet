@@ -4,6 +4,8 @@ import ./rules/solver { Hint }
 
 const years_per_rain = 1000
 
+pub const bat_warning = "It would shut the bats in!"
+
 pub fn rains(count: Int) -> Text { count.with_noun("rain", "rains") }
 
 pub fn units(count: Int) -> Text { count.with_noun("unit", "units") }
@@ -29,7 +31,7 @@ pub fn forecast(game: Game, crack: Int) -> Text {
   var after = copy game
   after.rain(crack)
   (brought, drained) = (after.rained - game.rained, after.drained - game.drained)
-  warning = if after.outcome() == :bats_shut_in { " It would shut the bats in!" } else { "" }
+  warning = if game.would_shut_bats_in(crack) { " {bat_warning}" } else { "" }
   "Crack {crack + 1} brings {units(brought)}: {brought - drained} for the stones, and {drained} for the river.{warning}"
 }
 

@@ -163,3 +163,13 @@ pub fn Game.outcome(self) -> Outcome {
 
   if @passage() is none { :bats_shut_in } else if @columns_left() == 0 { :won } else { :growing }
 }
+
+// Whether a forecast has to warn about the bats.
+pub fn Game.would_shut_bats_in(self, crack: Int) -> Bool {
+  require 0 <= crack < @cave.cracks.size
+  claim result == not laws.can_leave(@cave, laws.after_rain(@cave, @deposits, crack))
+
+  var after = copy self
+  after.rain(crack)
+  after.outcome() == :bats_shut_in
+}

@@ -1,6 +1,7 @@
-// Where the numbers go in the picture. `size` is a label's height in cells.
-import ../rules/cave { Cave, Formation }
-import ./channels { Channel, root }
+// Where the numbers and the warning go in the picture. `size` is a label's height in cells.
+import ../rules/cave { Cave, Crack, Formation }
+import ./channels { Channel, cloud_over, root }
+import ./frame { Frame }
 import ./geometry { Point, along }
 
 pub data Disc { middle: Point, radius: F64 }
@@ -43,4 +44,16 @@ fn places_on(channel: Channel, radius: F64) -> List<Disc> {
   }
 
   places
+}
+
+// A line of words, in pixels, with a tail under it that points down at `x`.
+pub data Banner { x: F64, top: F64, height: F64, tail: F64 }
+
+// The warning goes over its cloud. In a low sky it shrinks, so that it ends above the grains.
+pub fn place_warning(crack: Crack, frame: Frame) -> Banner {
+  crown = frame.to_pixels(cloud_over(crack).moved(0.0, -1.6))
+  lowest = frame.to_pixels(cloud_over(crack).moved(0.0, -0.4)).y
+  height = min(24.0, lowest)
+  top = max(crown.y - height - 5.0, 0.0)
+  Banner { x: crown.x, top, height, tail: min(6.0, lowest - top - height) }
 }
