@@ -1,7 +1,7 @@
 // The page on a phone, where the cave is small and the panel is below it.
 import test_tabs { BrowserTab, TestColor, css, wait }
 import ./caves/catalog { levels }
-import ./driver { choose_cave, cloud, open_page, rain_on }
+import ./driver { choose_cave, cloud, is_in_sight, open_page, rain_on }
 import ./shapes/frame { fit }
 import ./shapes/geometry { Point }
 
@@ -62,4 +62,17 @@ test "however a cave is entered, in any small window, its title and its clouds a
   for box in tab.bounding_boxes(css("hgroup h2, .cloud")) {
     expect 0.0 <= box.y and box.y + box.height <= F64(height)
   }
+}
+
+test "a win leaves the picture where it was, with Next cave in sight and Enter leading on" {
+  (width, height) = each((360, 640), (740, 360))
+  tab = open_page()
+  tab.resize(width, height)
+  picture = tab.bounding_box(css("#cave"))
+  for _ in 0..3 { tab.press("1") }
+  wait(6s)
+  expect tab.bounding_box(css("#cave")) == picture
+  expect is_in_sight(tab, "Next cave", width, height)
+  tab.press("enter")
+  expect tab.texts(css("hgroup h2")) == ["Turning Water"]
 }
