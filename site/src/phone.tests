@@ -1,9 +1,11 @@
 // The page on a phone, where the cave is small and the panel is below it.
-import test_tabs { BrowserTab, TestColor, css, wait }
+import test_tabs { BoundingBox, BrowserTab, TestColor, css, wait }
 import ./caves/catalog { levels }
 import ./driver { choose_cave, cloud, is_in_sight, open_page, rain_on }
+import ./rules/game { Game }
+import ./rules/solver { solve }
 import ./shapes/frame { fit }
-import ./shapes/geometry { Point }
+import ./shapes/geometry { Point, center }
 
 with test_tabs
 
@@ -75,4 +77,42 @@ test "a win leaves the picture where it was, with Next cave in sight and Enter l
   expect is_in_sight(tab, "Next cave", width, height)
   tab.press("enter")
   expect tab.texts(css("hgroup h2")) == ["Turning Water"]
+}
+
+// The mouth, and the three cells on each side of it.
+fn around_mouth(tab: BrowserTab, level_number: Int) -> BoundingBox {
+  (cave, picture) = (levels[level_number].cave, tab.bounding_box(css("#cave")))
+  framing = fit(cave, picture.width, picture.height)
+  (corner, side) = (framing.to_pixels(center(cave.mouth).moved(-3.5, -3.5)), 7.0 * framing.scale)
+  BoundingBox { x: picture.x + corner.x, y: picture.y + corner.y, width: side, height: side }
+}
+
+test "in any window, however it's scrolled, a win moves nothing and is in sight, clear of the mouth" {
+  set_time_limit(300s)
+
+  // The Squeeze has the longest lesson, and the Cathedral has no next cave.
+  number = each(0, 5, 11)
+  winning = solve(Game(levels[number].cave)) else panic("it can't be won")
+  last = winning.size - 1
+  tab = open_page()
+  tab.set_reduced_motion(true)
+  choose_cave(tab, number + 1)
+  for crack in winning[..last] { tab.press("{crack + 1}") }
+  windows = [(320, 568), (360, 640), (568, 320), (740, 360), (844, 390), (1000, 460), (1280, 720)]
+  for (width, height) in windows {
+    tab.resize(width, height)
+    for distance in [-2000.0, 150.0, 2000.0] {
+      tab.scroll_by(css("html"), 0.0, distance)
+      wait(500ms)
+      before = tab.bounding_boxes(css("h1, #cave"))
+      tab.press("{winning[last] + 1}")
+      wait(500ms)
+      expect tab.bounding_boxes(css("h1, #cave")) == before
+      expect tab.has_text(css(".news"), "The stones have met")
+      expect is_in_sight(tab, css(".news"), width, height)
+      expect not tab.bounding_box(css(".news")).overlaps(around_mouth(tab, number))
+      if number < 11 { expect tab.is_focused("Next cave") }
+      tab.press("u")
+    }
+  }
 }
