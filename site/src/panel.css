@@ -64,3 +64,39 @@ dd { font: 1.5rem/1.25 var(--font-heading); font-variant-numeric: lining-nums }
   .controls { order: -1 }
   .news { min-height: 5rem }
 }
+
+/* A win is kept in sight, so that nothing has to scroll to it. */
+.news.won { position: sticky; top: 0; z-index: 1 }
+
+/* In a small window it's a bar along the foot, since the cave's mouth is always higher than that. */
+@media (max-width: 52rem), (max-height: 28rem) {
+  .news.won {
+    position: fixed;
+    inset: auto 0 0;
+    display: flex;
+    flex-wrap: wrap;
+    align-items: center;
+    gap: 0 0.75rem;
+    min-height: 0;
+    padding: 0.4rem 1.25rem;
+    border-width: 1px 0 0;
+    border-radius: 0;
+    font-size: 0.8rem;
+    line-height: 1.3;
+    text-align: start;
+  }
+
+  .news.won [role="status"] { flex: 1 1 10rem }
+  .news.won h3 { margin: 0; font-size: 1.1rem }
+  .news.won button { min-height: 2.5rem }
+
+  /* A control that gets the focus comes out from under the bar. */
+  .news.won ~ .controls button { scroll-margin-bottom: 6rem }
+
+  /* This stands in for the news, since a page that got shorter might scroll. */
+  .panel:has(.won) { padding-bottom: 12.5rem }
+}
+
+@media (width > 52rem) {
+  .news.won { max-width: 22rem }
+}

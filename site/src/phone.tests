@@ -36,10 +36,11 @@ test "a spike's tag doesn't hide the forecast's number for a short channel" {
   expect has_number_near(tab, 6, Point(29.5, 22.0))
 }
 
-test "the next cave's clouds are in sight, though its button was below the last cave" {
+test "the next cave's clouds are in sight, though the page was scrolled to its foot" {
   tab = open_page()
   tab.resize(360, 640)
   rain_on(tab, [1, 1, 1])
+  tab.scroll_by(css("html"), 0.0, 2000.0)
   tab.click("Next cave")
   expect tab.bounding_box(cloud(1)).y >= 0.0
 }
@@ -53,6 +54,7 @@ test "however a cave is entered, in any small window, its title and its clouds a
   tab.store(:local, "progress", `{"moves":{"turning-water":` + saved + "}}")
   rain_on(tab, if way == "next" { [1, 1, 1] } else { [1] })
   if way == "next" {
+    tab.scroll_by(css("html"), 0.0, 2000.0)
     tab.click("Next cave")
   } else {
     tab.press_in("Hint", "c")
@@ -115,4 +117,17 @@ test "in any window, however it's scrolled, a win moves nothing and is in sight,
       tab.press("u")
     }
   }
+}
+
+test "the focus and scrolling bring the panel out from under a win's bar" {
+  tab = open_page()
+  tab.resize(360, 640)
+  rain_on(tab, [1, 1, 1])
+  bar = tab.bounding_box(css(".news"))
+  tab.press("tab")
+  wait(500ms)
+  expect tab.is_focused("Undo") and not tab.bounding_box("Undo").overlaps(bar)
+  tab.scroll_by(css("html"), 0.0, 2000.0)
+  wait(500ms)
+  expect not tab.bounding_box(css(".legend")).overlaps(bar)
 }
