@@ -6,8 +6,10 @@ import ./help { Help }
 import ./keys { Request }
 import ./panel { Panel }
 import ./play
-import ./sound
+import ./sound { Speaker, WebAudio }
 import ./stage { Stage }
+
+with Speaker = WebAudio {}
 
 var is_choosing = false
 var shows_help = false

@@ -7,7 +7,12 @@ import ./rules/game { Game }
 const scale = [0, 2, 4, 7, 9]
 const lowest_pitch = 196.0
 
-data Note { pitch: F64, seconds: F64 }
+pub data Note { pitch: F64, seconds: F64 }
+
+// Strikes some notes together. `loudness` is each one's, where 1 is that of a note by itself.
+pub port Speaker {
+  strike(notes: [Note], loudness: F64)
+}
 
 live preference = storage.slot("sound", true)
 pub live is_on = @preference.value
@@ -20,7 +25,8 @@ pub fn toggle() { @preference.set(not @is_on) }
 // Sounds the stones that a rain grows as it passes from one row to another.
 pub fn accompany(game: Game, crack: Int, from: F64, to: F64) {
   if not @is_on { return }
-  for note in notes_between(game, crack, from, to) { ring(note) }
+  notes = notes_between(game, crack, from, to)
+  if not notes.is_empty() { Speaker.strike(notes, 1.0) }
 }
 
 // Deeper stones have lower notes, and one that becomes a column rings on.
@@ -38,15 +44,27 @@ fn notes_between(game: Game, crack: Int, from: F64, to: F64) -> List<Note> {
   notes
 }
 
-fn ring(note: Note) {
+pub data WebAudio {}
+
+pub WebAudio is Speaker {
+  fn strike(self, notes: [Note], loudness: F64) {
+    context = open_audio() else return
+    now = context.current_time
+    for note in notes { ring(context, note, loudness, now) }
+  }
+}
+
+fn open_audio() -> AudioContext? {
   if @audio is none and window.supports("AudioContext") { @audio = AudioContext() }
-  context = @audio else return
-  now = context.current_time
-  for (overtone, loudness) in [(1.0, 0.09), (4.0, 0.015)] {
+  @audio
+}
+
+fn ring(context: AudioContext, note: Note, loudness: F64, now: F64) {
+  for (overtone, gain) in [(1.0, 0.09), (4.0, 0.015)] {
     tone = OscillatorNode(context, frequency: note.pitch * overtone)
     volume = GainNode(context)
     volume.gain.set_value_at_time(0.0, now)
-    volume.gain.linear_ramp_to_value_at_time(loudness, now + 0.008)
+    volume.gain.linear_ramp_to_value_at_time(gain * loudness, now + 0.008)
     volume.gain.exponential_ramp_to_value_at_time(0.0001, now + note.seconds)
     tone.connect(volume)
     volume.connect(context.destination)

@@ -1,5 +1,5 @@
-import test_tabs
-import ./driver { open_page }
+import test_tabs { wait }
+import ./driver { open_page, rain_on }
 import ./rules/samples { sample }
 
 test "each stone that grows sounds once, and a new column rings longer" {
@@ -15,4 +15,20 @@ test "sound that's turned off stays off" with test_tabs {
   tab.click("Sound")
   tab.reload()
   expect tab.attribute("Sound", "aria-pressed") == "false"
+}
+
+type Listener {}
+
+Listener is Speaker {
+  fn strike(self, _notes: [Note], _loudness: F64) {}
+}
+
+// The lengths of the notes in each strike so far.
+fn heard() -> List<List<F64>> {
+  Speaker.strike.calls.map(call => call.args.notes.map(note => note.seconds))
+}
+
+test "a falling rain sounds its stones in turn" with test_tabs, Speaker = Listener {} {
+  rain_on(open_page(), [1])
+  expect heard() == [[0.6], [0.6]]
 }
