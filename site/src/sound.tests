@@ -32,3 +32,16 @@ test "a falling rain sounds its stones in turn" with test_tabs, Speaker = Listen
   rain_on(open_page(), [1])
   expect heard() == [[0.6], [0.6]]
 }
+
+test "with reduced motion a rain is one chord, unless Sound is off, and Undo is silent"
+    with test_tabs, Speaker = Listener {} {
+  tab = open_page()
+  tab.set_reduced_motion(true)
+  is_sound_on = each(true, false)
+  if not is_sound_on { tab.click("Sound") }
+  wait(1s)
+  rain_on(tab, [1, 1, 1])
+  tab.click("Undo")
+  wait(6s)
+  expect heard() == if is_sound_on { [[0.6, 0.6], [0.6, 0.6], [3.0, 3.0]] } else { [] }
+}
