@@ -1,6 +1,8 @@
 import test_tabs { wait }
-import ./driver { open_page, rain_on }
+import ./caves/catalog { levels }
+import ./driver { choose_cave, cloud, open_page, rain_on }
 import ./rules/samples { sample }
+import ./rules/solver { solve }
 
 test "each stone that grows sounds once, and a new column rings longer" {
   notes = notes_between(Game(sample), 0, 0.0, 20.0)
@@ -44,4 +46,53 @@ test "with reduced motion a rain is one chord, unless Sound is off, and Undo is 
   tab.click("Undo")
   wait(6s)
   expect heard() == if is_sound_on { [[0.6, 0.6], [0.6, 0.6], [3.0, 3.0]] } else { [] }
+}
+
+// The notes of these strikes, from the lowest up.
+fn notes_struck(from: Int, to: Int) -> List<Note> {
+  Speaker.strike.calls[from..to].flat_map(call => call.args.notes).sorted_by(note => note.pitch)
+}
+
+test "in every cave, a chord has the falling rain's notes, and no more power than one of them"
+    with test_tabs, Speaker = Listener {} {
+  set_time_limit(300s)
+  number = each(0..levels.size)
+  tab = open_page()
+  tab.set_frame_rate(1)
+  tab.resize(400, 500)
+  choose_cave(tab, number + 1)
+  for crack in solve(Game(levels[number].cave)) else panic("it can't be won") {
+    start = Speaker.strike.calls.size
+    tab.set_reduced_motion(false)
+    wait(1s)
+    tab.press("{crack + 1}")
+    wait(7s)
+    fallen = Speaker.strike.calls.size
+    tab.set_reduced_motion(true)
+    wait(1s)
+    for key in ["u", "{crack + 1}"] { tab.press(key) }
+    expect notes_struck(fallen, Speaker.strike.calls.size) == notes_struck(start, fallen)
+    expect Speaker.strike.calls.size <= fallen + 1
+    for chord in Speaker.strike.calls[fallen..] {
+      expect 0.5 < F64(chord.args.notes.size) * chord.args.loudness.powi(2) < 1.001
+    }
+  }
+}
+
+test "only a rain that's played in this tab makes a sound" with test_tabs, Speaker = Listener {} {
+  (tab, other) = (open_page(), open_page())
+  is_reduced = each(true, false)
+  for it in [tab, other] { it.set_reduced_motion(is_reduced) }
+  wait(1s)
+  for _ in 0..3 { rain_on(tab, [1]) }
+  expect heard().flat_map(lengths => lengths) == [0.6, 0.6, 0.6, 0.6, 3.0, 3.0]
+  played = heard()
+
+  // The first of these is refused, since the cave is won.
+  for key in ["2", "r", "u", "u", "h"] { tab.press(key) }
+  tab.tap(cloud(2))
+  wait(6s)
+  tab.reload()
+  wait(6s)
+  expect heard() == played
 }
