@@ -15,7 +15,6 @@ It's written in Stet and drawn on a 2D canvas. Stet's pages are experimental, an
 
 The spec doesn't settle these. Each says what the page does today, and then what it could do.
 
-- **Should a rain sound with reduced motion?** It's over at once and silent, even with Sound on. Its notes could play as a chord.
 - **Should more be rescued when storage goes wrong?** If any part of the saved text can't be read, every cave starts afresh, and that text is kept under "progress.unread". If a save fails and another tab then saves, the first tab says that it couldn't save, and what it plays is lost at a reload. Each cave could be saved by itself.
 - **May the Squeeze's twin stones stay so close?** The rim of one's mound covers a speck of the other's drain. The mound could be drawn narrower.
 
@@ -35,6 +34,7 @@ The spec doesn't settle these. Each says what the page does today, and then what
 - **A Hint chooses the cloud that it names,** or none. If it wasn't a finger that asked, that choice goes when the hint does.
 - **A forecast that would shut the bats in says so** in the news, and over its cloud, clear of all grains and numbers.
 - **A win never scrolls the page.** In a small window its news and Next cave are a bar along the foot, clear of the cave's mouth, and what's under the bar can be scrolled out. Enter goes on to the next cave.
+- **With reduced motion a rain is over at once,** and its notes sound as one chord, with the power of a single note. Undo, a reload and another tab's rains are silent.
 
 ## What's proved
 

@@ -82,7 +82,10 @@ pub fn rain(crack: Int) {
   if not next.begin_rain(crack) { return }
   take_up(next)
   @depth = -4.0
-  if motion.is_reduced { finish_rain() }
+  if motion.is_reduced {
+    sound.play_chord(@game, crack)
+    finish_rain()
+  }
 }
 
 task let_rain_fall {

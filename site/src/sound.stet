@@ -29,6 +29,13 @@ pub fn accompany(game: Game, crack: Int, from: F64, to: F64) {
   if not notes.is_empty() { Speaker.strike(notes, 1.0) }
 }
 
+// Sounds a whole rain at once. Its notes share the power of one, so that many aren't harsh.
+pub fn play_chord(game: Game, crack: Int) {
+  if not @is_on { return }
+  notes = notes_between(game, crack, 0.0, F64(game.cave.height))
+  if not notes.is_empty() { Speaker.strike(notes, 1.0 / F64(notes.size).sqrt()) }
+}
+
 // Deeper stones have lower notes, and one that becomes a column rings on.
 fn notes_between(game: Game, crack: Int, from: F64, to: F64) -> List<Note> {
   var notes = List<Note>()
