@@ -5,7 +5,7 @@ import ./rules/game { Game, replay }
 import ./rules/laws
 
 // `falling` is the crack that a rain is going down. Until it ends, `game` is the cave as it stood
-// when the rain began. `dropped` has the rains that a Restart has just taken, for Undo to bring back.
+// when the rain began. `dropped` has the rains that a Restart just took, for Undo to bring back.
 pub type Attempt {
   pub readonly level_number: Int,
   pub readonly game: Game,
@@ -162,13 +162,13 @@ pub fn survives_a_reload(attempt: Attempt, take progress: Progress) -> Bool {
 }
 
 // A slip on Restart costs nothing, even if it's pressed twice.
-pub fn survives_a_restart(take attempt: Attempt, take progress: Progress, is_pressed_twice: Bool) -> Bool {
+pub fn survives_a_restart(take attempt: Attempt, take progress: Progress, is_twice: Bool) -> Bool {
   require not attempt.moves().is_empty()
   claim result
 
   before = attempt.settled()
   attempt.restart()
-  if is_pressed_twice { attempt.restart() }
+  if is_twice { attempt.restart() }
   attempt.save_in(edit progress)
   attempt.undo_restart(edit progress)
   after = attempt.settled()

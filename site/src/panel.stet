@@ -18,7 +18,10 @@ pub view Panel() {
 fn commentary() -> Text {
   if play.falling is some(crack) {
     report = "A thousand years of rain run down crack {crack + 1}…"
-    if play.fingered is some(next) and next != crack { return "{report} {words.second_tap(next)}" }
+    if play.finger_choice is some(next) and next != crack {
+      return "{report} {words.second_tap(next)}"
+    }
+
     return report
   }
 
@@ -27,7 +30,7 @@ fn commentary() -> Text {
   if play.hint is some(hint) { sentences.push(words.advice(hint)) }
   if play.in_hand is some(crack) {
     sentences.push(words.forecast(play.game, crack))
-    if play.fingered == crack { sentences.push(words.second_tap(crack)) }
+    if play.finger_choice == crack { sentences.push(words.second_tap(crack)) }
   }
 
   if not sentences.is_empty() { return sentences.join(" ") }

@@ -35,12 +35,16 @@ type Choice = nothing | by_finger(Int) | by_hint
 var choice = Choice.nothing
 
 live hinted = if @hint is some(:rain_on(crack, _)) { some(crack) } else { none }
-pub live fingered = if @choice is :by_finger(crack) { some(crack) } else { none }
+pub live finger_choice = if @choice is :by_finger(crack) { some(crack) } else { none }
 
 // The cloud that a tap would rain from.
-pub live chosen = if @choice == :by_hint { @hinted } else { @fingered }
+pub live chosen = if @choice == :by_hint { @hinted } else { @finger_choice }
 
-pub live in_hand = if @is_hint_newer and @hint is not none { none } else { @pointed else @fingered }
+pub live in_hand = if @is_hint_newer and @hint is not none {
+  none
+} else {
+  @pointed else @finger_choice
+}
 
 // The crack whose forecast is showing.
 pub live aimed = crack_to_forecast()
@@ -68,8 +72,7 @@ pub fn press_cloud(crack: Int) {
   @choice = :by_finger(crack)
   @is_hint_newer = false
 
-  // The tap may have given its cloud the focus, which would keep the forecast after the choice
-  // went.
+  // A tap may focus its cloud too, but this forecast lasts only as long as the choice.
   @pointed = none
   if was_chosen { rain(crack) }
 }

@@ -64,6 +64,35 @@ test "the warning about the bats is in sight on a phone, before the tap that shu
   expect figures(tab) == "0 of 2 | Closed | 3,000 | 3,000 | 7 | 5 | 2"
 }
 
+test "a hint that names no cloud leaves none chosen" {
+  tab = open_phone()
+  tap_on(tab, [3, 3, 3])
+  tab.tap("Hint")
+  expect news(tab) == "This cave can't be won from here. Undo 1 rain."
+  tap_on(tab, [3])
+  expect figures(tab).ends_with("2,000 | 3,000 | 6 | 4 | 2")
+}
+
+test "no way of looking at a forecast changes the figures, what's saved or a Restart's offer" {
+  tab = open_phone()
+  for key in each(["3", "3"], ["3", "r"]) { tab.press(key) }
+  wait(6s)
+  (shown, saved) = (figures(tab), tab.stored(:local, "progress"))
+  for crack in 1..=3 {
+    tab.hover(cloud(crack))
+    tab.focus(cloud(crack))
+    tab.tap(cloud(crack))
+
+    // Nor does a touch on the chosen cloud that's broken off.
+    tab.finger_down(cloud(crack), 20.0, 20.0)
+    tab.cancel_touch()
+    wait(6s)
+    expect news(tab).contains("Crack {crack} brings")
+    expect figures(tab) == shown and tab.stored(:local, "progress") == saved
+    expect tab.is_enabled("Undo")
+  }
+}
+
 test "a hint from a key chooses its cloud too, but leaves no unseen choice behind" {
   tab = open_phone()
   is_undone = each(false, true)
