@@ -2,7 +2,7 @@
 
 A slow puzzle of rain, stone and bats, in twelve caves. Press a cloud to send a thousand years of rain down its crack. Make a column of every golden spike and its mound, and leave the bats a way out.
 
-Point at a cloud, or tab to it, to see what its rain would do. With a finger, tap once to look and again to rain. Undo is unlimited, Hint gives the next rain or says how far to go back, and a win in the fewest possible rains earns a star. The keys are 1 to 5, U, R, H, C and ?. Progress is kept in the browser, and tabs that are in the same cave share one game.
+Point at a cloud, or tab to it, to see what its rain would do. With a finger, tap once to look and again to rain. Undo is unlimited, Hint gives the next rain or says how far to go back, and a win in the fewest possible rains earns a star. The keys are 1 to 5, U, R, H, C and ?. Progress is kept in the browser.
 
 It's written in Stet and drawn on a 2D canvas. Stet's pages are experimental, and this one has been tried only in Chromium. You need Node 22.15 or later, and Chromium for the tests. The script in test/ needs Python too.
 
@@ -10,13 +10,6 @@ It's written in Stet and drawn on a 2D canvas. Stet's pages are experimental, an
     stet prove          # proves the claims
     stet test           # runs the tests, and with --scripts that script
     stet release        # writes the site to site/dist
-
-## Open questions
-
-The spec doesn't settle these. Each says what the page does today, and then what it could do.
-
-- **Should more be rescued when storage goes wrong?** If any part of the saved text can't be read, every cave starts afresh, and that text is kept under "progress.unread". If a save fails and another tab then saves, the first tab says that it couldn't save, and what it plays is lost at a reload. Each cave could be saved by itself.
-- **May the Squeeze's twin stones stay so close?** The rim of one's mound covers a speck of the other's drain. The mound could be drawn narrower.
 
 ## The rules
 
@@ -35,6 +28,15 @@ The spec doesn't settle these. Each says what the page does today, and then what
 - **A forecast that would shut the bats in says so** in the news, and over its cloud, clear of all grains and numbers.
 - **A win never scrolls the page.** In a small window its news and Next cave are a bar along the foot, clear of the cave's mouth, and what's under the bar can be scrolled out. Enter goes on to the next cave.
 - **With reduced motion a rain is over at once,** and its notes sound as one chord, with the power of a single note. Undo, a reload and another tab's rains are silent.
+- **Tabs in one cave share one game.** Each shows what the others play.
+- **A saved record below the par is ignored,** until a real win replaces it.
+
+## Limits
+
+- If any part of the saved text can't be read, every cave starts afresh, and that text is kept under "progress.unread".
+- If a save fails and another tab then saves, the first tab says that it couldn't save, and what it plays is lost at a reload.
+- A frozen tab sees only what's saved when it wakes. So its offer to undo a Restart outlasts rains that another tab played and then took back.
+- In the Squeeze, the rim of one twin's mound covers a speck of the other's drain.
 
 ## What's proved
 
@@ -73,8 +75,11 @@ These hold for any cave and any rains, for calls that return. site/src/rules/law
 - That no forecast's number is under a tag or another number, for every rain in every cave, at eight sizes of label.
 - The picture of every cave, by reading pixels: the stones, their tags and the bats' way through one winning game, the red cells after one lost game, and the drains and their forecast numbers in one position. The clouds, the forecast's stones and a falling rain are read only in the first cave, and grains in the river only in the fourth.
 - The page: its words and keys, interrupted rains, and damaged or full storage.
+- That looking at a forecast never changes the game, and which cloud a tap rains from, in random mixes of taps, clicks and keys.
+- Where the warning about the bats goes, for every crack that can give one, in every cave and four windows.
+- That a win moves nothing and is in sight, in three caves and seven windows, at the top of the page, partway down and at its foot.
 - That a cave is in sight when it's entered in a small window, and that every canvas is painted again after the browser resets its graphics.
-- Which notes a rain plays. Nobody has checked them by ear.
+- Which notes a rain plays, that a chord has the same ones through a winning game of every cave, and how loud it is. The tests listen before the browser's audio, and nobody has checked it by ear.
 
 Indexes, sums and crack numbers that the compiler can't prove safe are checked at run time.
 
@@ -89,4 +94,4 @@ Indexes, sums and crack numbers that the compiler can't prove safe are checked a
 | attempt.stet, progress.stet | The rules of playing and saving, with no vars or views |
 | session.stet, play.stet | The page's state. The views are beside them |
 
-The page uses Stet's look, icons, dialog and shortcuts. It leaves out extra/undo, because the saved list of rains is already a history, and one that outlasts a reload. It leaves out toasts and tooltips too, since a hint or a forecast should stay in view without covering the cave.
+The page uses Stet's look, icons, dialog and shortcuts. It leaves out extra/undo, because the saved list of rains is already a history, and one that outlasts a reload. It leaves out toasts and tooltips too, since a hint, a forecast, a Restart's offer or a win should stay in view without covering the cave. The warning over a cloud isn't a widgets/floating panel, which would flip onto the numbers where the sky is low.
