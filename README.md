@@ -62,7 +62,7 @@ These hold for any cave and any rains, for calls that return. site/src/rules/law
 
 - The page's game is always just what its list of rains makes of the untouched cave, and none of them fell after a win or after the bats were shut in.
 - A rain is refused only when the game has ended. Undo takes back just the last rain, even one that's falling, and Restart takes back all. Which button or key calls each is only tested.
-- Undo straight after one Restart, or two, gives back just the game that was there. If any rains that can be played have been saved in that cave since, it leaves all that's saved as it is. A new rain ends the offer, and a cave that's taken up from what was saved has none. That the page takes it up again when another tab plays is only tested.
+- Undo straight after a Restart that dropped rains, even one that was pressed twice, gives back just the game that was there. If any rains that can be played have been saved in that cave since, it leaves all that's saved as it is. A new rain ends the offer, and a cave that's taken up from what was saved has none. That the page takes it up again when another tab plays is only tested.
 - Saving a cave keeps all its rains, and taking it up from what was saved gives the same game. Saved rains that can be read are played up to the first that can't be played. The trip through JSON and the browser's storage is only tested, and so is which cave a reload opens.
 - Only rains that win set a record, which is the better of the old and new results. No other cave's rains or record change. A save replaces its own cave's rains, so that it keeps those of another tab is only tested. A saved record that beats the par is damage, so it's ignored until a real win replaces it.
 
@@ -94,4 +94,4 @@ Indexes, sums and crack numbers that the compiler can't prove safe are checked a
 | attempt.stet, progress.stet | The rules of playing and saving, with no vars or views |
 | session.stet, play.stet | The page's state. The views are beside them |
 
-The page uses Stet's look, icons, dialog and shortcuts. It leaves out extra/undo, because the saved list of rains is already a history, and one that outlasts a reload. It leaves out toasts and tooltips too, since a hint, a forecast, a Restart's offer or a win should stay in view without covering the cave. The warning over a cloud isn't a widgets/floating panel, which would flip onto the numbers where the sky is low.
+The page uses Stet's look, icons, dialog and shortcuts. It leaves out extra/undo, because the saved list of rains is already a history, and one that outlasts a reload. It leaves out toasts and tooltips too, since a hint or a forecast should stay in view without covering the cave, and a Restart's offer or a win shouldn't time out. The warning over a cloud isn't a widgets/floating panel, which would flip onto the numbers where the sky is low.
