@@ -31,6 +31,24 @@ It's written in Stet and drawn on a 2D canvas. Stet's pages are experimental, an
 - **Tabs in one cave share one game.** Each shows what the others play.
 - **A saved record below the par is ignored,** until a real win replaces it.
 
+## Wild caves
+
+The page makes a wild cave from a depth and a number from 1 to 999, as in "Deep 42". The same two always give the same cave. It's played just like the twelve, and keeps its own rains and record.
+
+| Depth | Tiers of chambers | Cracks | Golden spikes | Par |
+|-|-|-|-|-|
+| Shallow | 2 | 3 | 2 | 4 to 6 |
+| Deep | 3 | 4 | 3 | 7 to 9 |
+| Abyss | 3 | 4 or 5 | 3 or 4 | 10 to 14 |
+
+- **Each is a real puzzle.** It starts with the bats' way open, and its par is the fewest rains that win. Ignoring the bats, the golden columns could be finished sooner. No crack wins alone, and pressing clouds at random wins at most one game in five.
+- **Caves has a wild section.** Choose a depth, and type a number or press Surprise me. That picks a cave that you've neither won nor have rains in, or any if none is left. The others are listed there, by depth and then number. A number is digits alone, and spaces around it or zeros before it don't matter.
+- **Next cave** leads from The Cathedral to Shallow 1, and from a wild cave to its depth's next number, or from 999 to 1. Wild caves don't count toward the twelve.
+- **While a cave is being made,** the page says so in place of the picture, and no key plays the cave that was left. Caves and How to play still work, and the latest choice wins.
+- **The address names the wild cave,** as in `?wild=deep-42`, from the moment that it's asked for. In the twelve it names none. Changing caves adds no step for Back. Copy link copies the address, or shows it if the browser refuses.
+- **A link opens its cave with the visitor's own rains.** The plain address opens the cave that was last entered or played, in any tab. So does a link that isn't spelled just as the page would spell it, and the page says so until another cave is chosen.
+- **Entering any cave changes no rains and no record.** It saves only which cave that was.
+
 ## Limits
 
 - If any part of the saved text can't be read, every cave starts afresh, and that text is kept under "progress.unread".
