@@ -264,3 +264,16 @@ test "a tab that slept through another's rains shows them when it wakes" {
   tab.show()
   expect figures(tab) == figures_after(levels[0], [0, 1])
 }
+
+test "entering a cave keeps rains that this tab hadn't heard of, and ones that can't be played" {
+  tab = open_page()
+  rains = `"moves":{"turning-water":[0,0],"night-flight":[1,7,0],"first-drip":[0,0,0]}`
+  tab.store(:local, "progress", "\{{rains}}", is_heard: false)
+  before = saved_by(tab)
+  visits: List<(Int, List<Int>)> = [(1, [0, 0]), (2, [1]), (3, []), (0, [0, 0, 0])]
+  for (number, moves) in visits {
+    choose_cave(tab, number + 1)
+    expect figures(tab) == figures_after(levels[number], moves)
+    expect saved_by(tab) == Progress { ..before, current: levels[number].id }
+  }
+}
