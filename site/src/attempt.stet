@@ -44,6 +44,17 @@ pub fn Attempt.new(progress: Progress, level_number: Int) -> Attempt {
   Attempt { level_number, game }
 }
 
+// Takes up a cave, and saves that it's the latest. No cave's rains or record change.
+pub fn enter(edit progress: Progress, level_number: Int) -> Attempt {
+  require 0 <= level_number < levels.size
+  claim identical(progress, Progress { ..old progress, current: levels[level_number].id })
+  claim identical(result, Attempt(old progress, level_number))
+
+  entered = Attempt(progress, level_number)
+  progress.current = levels[level_number].id
+  entered
+}
+
 // The rains so far, including one that's still falling.
 pub fn Attempt.moves(self) -> List<Int> {
   claim laws.may_play(@game.cave, laws.untouched(@game.cave), result)

@@ -1,5 +1,4 @@
 // The game in progress, and all that the player can do to it.
-import ./attempt { Attempt }
 import ./caves/catalog { levels }
 import ./motion
 import ./session { finish_rain, take_up }
@@ -128,5 +127,5 @@ pub fn restart() {
 pub fn enter(number: Int) {
   @pointed = none
   choose_no_cloud()
-  take_up(Attempt(session.progress, number))
+  session.enter(number)
 }

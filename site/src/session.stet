@@ -27,7 +27,11 @@ pub fn take_up(next: Attempt) {
   @saved.change(it => next.save_in(edit it))
 }
 
-// This goes by the newest saved progress, since another tab's save may not have been heard yet.
+// These two go by the newest saved progress, since another tab's save may not have been heard yet.
+pub fn enter(level_number: Int) {
+  show(@saved.change(it => attempt.enter(edit it, level_number)))
+}
+
 pub fn undo_restart() {
   restarted = copy @current
   show(@saved.change(it => {
