@@ -1,5 +1,5 @@
 // A visit to one cave: the rains that have ended there, and any that's still falling.
-import ./caves/catalog { Level, levels }
+import ./caves/catalog { Level }
 import ./progress { Progress }
 import ./rules/game { Game, replay }
 import ./rules/laws
@@ -7,12 +7,12 @@ import ./rules/laws
 // `falling` is the crack that a rain is going down. Until it ends, `game` is the cave as it stood
 // when the rain began. `dropped` has the rains that a Restart just took, for Undo to bring back.
 pub type Attempt {
-  pub readonly level_number: Int,
+  pub readonly level: Level,
   pub readonly game: Game,
   pub readonly falling: Int? = none,
   pub readonly dropped: List<Int> = [],
 }
-  claim 0 <= @level_number < levels.size and identical(@game.cave.value, levels[@level_number].cave)
+  claim identical(@game.cave.value, @level.cave)
   // No rain is ever played after the game's end, so a replay of these rains leaves none out.
   claim @game.is_fair()
   claim if @falling is some(crack) { laws.may_rain(@game.cave, @game.deposits, crack) }
@@ -21,10 +21,8 @@ pub type Attempt {
   claim laws.may_play(@game.cave, laws.untouched(@game.cave), @dropped)
 
 // Takes up a cave where its saved rains left it.
-pub fn Attempt.new(progress: Progress, level_number: Int) -> Attempt {
-  require 0 <= level_number < levels.size
-  spec level = levels[level_number]
-  claim result.level_number == level_number and result.falling is none and result.dropped.is_empty()
+pub fn Attempt.new(progress: Progress, level: Level) -> Attempt {
+  claim identical(result.level, level) and result.falling is none and result.dropped.is_empty()
   claim if progress.moves.get(level.id) is none { result.game.moves.is_empty() }
   claim if progress.moves.get(level.id) is some(saved) {
     result.game.moves.size <= saved.size and result.game.moves == saved[..result.game.moves.size]
@@ -40,18 +38,17 @@ pub fn Attempt.new(progress: Progress, level_number: Int) -> Attempt {
     not laws.may_rain(level.cave, result.game.deposits, next)
   }
 
-  game = replay(levels[level_number].cave, progress.moves.get(levels[level_number].id) else [])
-  Attempt { level_number, game }
+  game = replay(copy level.cave, progress.moves.get(level.id) else [])
+  Attempt { level: copy level, game }
 }
 
 // Takes up a cave, and saves that it's the latest. No cave's rains or record change.
-pub fn enter(edit progress: Progress, level_number: Int) -> Attempt {
-  require 0 <= level_number < levels.size
-  claim identical(progress, Progress { ..old progress, current: levels[level_number].id })
-  claim identical(result, Attempt(old progress, level_number))
+pub fn enter(edit progress: Progress, level: Level) -> Attempt {
+  claim identical(progress, Progress { ..old progress, current: level.id })
+  claim identical(result, Attempt(old progress, level))
 
-  entered = Attempt(progress, level_number)
-  progress.current = levels[level_number].id
+  entered = Attempt(progress, level)
+  progress.current = level.id
   entered
 }
 
@@ -74,7 +71,7 @@ fn Attempt.settled(self) -> Game {
 }
 
 pub fn Attempt.finish_rain(edit self) {
-  claim @level_number == old @level_number and @falling is none and @game.moves == old @moves()
+  claim identical(@level, old @level) and @falling is none and @game.moves == old @moves()
   claim @dropped == old @dropped
 
   if @falling.take() is some(crack) { @game.rain(crack) }
@@ -83,7 +80,7 @@ pub fn Attempt.finish_rain(edit self) {
 // Returns false if the game has ended. Someone who's in a hurry needn't wait for the last rain.
 pub fn Attempt.begin_rain(edit self, crack: Int) -> Bool {
   require 0 <= crack < @game.cave.cracks.size
-  claim @level_number == old @level_number and @game.moves == old @moves()
+  claim identical(@level, old @level) and @game.moves == old @moves()
   claim result == laws.may_rain(@game.cave, @game.deposits, crack)
   claim if result {
     @falling == crack and @moves() == old @moves() + [crack]
@@ -101,21 +98,21 @@ pub fn Attempt.begin_rain(edit self, crack: Int) -> Bool {
 // Takes back the last rain, even if it's still falling.
 pub fn Attempt.undo(edit self) {
   spec before = old @moves()
-  claim @level_number == old @level_number and @falling is none
+  claim identical(@level, old @level) and @falling is none
   claim @game.moves == before[..max(before.size - 1, 0)]
 
   moves = @moves()
-  @game = replay(levels[@level_number].cave, moves[..max(moves.size - 1, 0)])
+  @game = replay(@level.cave, moves[..max(moves.size - 1, 0)])
   @falling = none
 }
 
 pub fn Attempt.restart(edit self) {
-  claim @level_number == old @level_number and @moves().is_empty()
+  claim identical(@level, old @level) and @moves().is_empty()
   claim if old @moves().is_empty() { identical(self, old self) } else { @dropped == old @moves() }
 
   moves = @moves()
   if moves.is_empty() { return }
-  @game = Game(levels[@level_number].cave)
+  @game = Game(@level.cave)
   @falling = none
   @dropped = moves
 }
@@ -123,24 +120,24 @@ pub fn Attempt.restart(edit self) {
 // Brings back the dropped rains, and saves them. If another tab has played this cave since, its
 // rains are taken up instead.
 pub fn Attempt.undo_restart(edit self, edit progress: Progress) {
-  spec latest = Attempt(old progress, old @level_number).game.moves
-  claim @level_number == old @level_number and @falling is none and @dropped.is_empty()
+  spec latest = Attempt(old progress, old @level).game.moves
+  claim identical(@level, old @level) and @falling is none and @dropped.is_empty()
   claim if latest.is_empty() {
-    @game.moves == old @dropped and progress.moves.get(levels[@level_number].id) == old @dropped
+    @game.moves == old @dropped and progress.moves.get(@level.id) == old @dropped
   } else {
     @game.moves == latest and identical(progress, old progress)
   }
 
   dropped = copy @dropped
-  self = Attempt(progress, @level_number)
+  self = Attempt(progress, @level)
   if not @game.moves.is_empty() { return }
-  @game = replay(levels[@level_number].cave, dropped)
+  @game = replay(@level.cave, dropped)
   @save_in(edit progress)
 }
 
 // A rain is saved as it begins, so that leaving in the middle of one loses nothing.
 pub fn Attempt.save_in(self, edit progress: Progress) {
-  spec level = levels[@level_number]
+  spec level = @level
   claim progress.current == level.id and progress.moves.get(level.id) == @moves()
   claim every other: Text {
     other == level.id
@@ -156,10 +153,10 @@ pub fn Attempt.save_in(self, edit progress: Progress) {
     identical(progress.best, (old progress).best)
   }
 
-  (played, game) = (levels[@level_number], @settled())
-  progress.current = played.id
-  progress.moves[played.id] = game.moves
-  if game.outcome() == :won { progress.record_win(played, game.moves.size) }
+  game = @settled()
+  progress.current = @level.id
+  progress.moves[@level.id] = game.moves
+  if game.outcome() == :won { progress.record_win(@level, game.moves.size) }
 }
 
 // A reload gives back just the game that was saved, whatever else was in storage.
@@ -167,7 +164,7 @@ pub fn survives_a_reload(attempt: Attempt, take progress: Progress) -> Bool {
   claim result
 
   attempt.save_in(edit progress)
-  (now, later) = (attempt.settled(), Attempt(progress, attempt.level_number).game)
+  (now, later) = (attempt.settled(), Attempt(progress, attempt.level).game)
   (later.moves, later.deposits, later.rained, later.drained)
     == (now.moves, now.deposits, now.rained, now.drained)
 }

@@ -6,8 +6,8 @@ import ./sound
 
 const rows_per_second = 10.0
 
-pub live level_number = session.current.level_number
-pub live level = levels[@level_number]
+pub live level = session.current.level
+pub live level_number = levels.find_where(it => it.id == @level.id) else 0
 pub live game = session.current.game
 pub live falling = session.current.falling
 pub live moves = session.current.moves()
@@ -127,5 +127,5 @@ pub fn restart() {
 pub fn enter(number: Int) {
   @pointed = none
   choose_no_cloud()
-  session.enter(number)
+  session.enter(levels[number])
 }

@@ -1,7 +1,7 @@
 // The attempt that's on the page, its hint, and the saved progress. No other file can change them.
 import storage
 import ./attempt { Attempt }
-import ./caves/catalog { levels }
+import ./caves/catalog { Level, levels }
 import ./progress { Progress }
 import ./rules/solver { Hint }
 
@@ -10,12 +10,12 @@ live saved = storage.slot("progress", Progress {}, on.outside_change: catch_up()
 pub live progress = @saved.value
 
 // Each tab stays in its own cave, wherever another one goes.
-pub var current = Attempt(@progress, levels.find_where(it => it.id == @progress.current) else 0)
+pub var current = Attempt(@progress, levels.first_where(it => it.id == @progress.current) else levels[0])
 
 pub var hint: Hint? = none
 
 // The game on the page is the replay of its saved rains, whichever tab saved them.
-tested claim Attempt(@progress, @current.level_number).game.moves == @current.moves()
+tested claim Attempt(@progress, @current.level).game.moves == @current.moves()
 
 fn show(next: Attempt) {
   @current = next
@@ -28,8 +28,8 @@ pub fn take_up(next: Attempt) {
 }
 
 // These two go by the newest saved progress, since another tab's save may not have been heard yet.
-pub fn enter(level_number: Int) {
-  show(@saved.change(it => attempt.enter(edit it, level_number)))
+pub fn enter(level: Level) {
+  show(@saved.change(it => attempt.enter(edit it, level)))
 }
 
 pub fn undo_restart() {
@@ -43,7 +43,7 @@ pub fn undo_restart() {
 
 // Shows what another tab has played in this cave, so that a move here adds to it.
 fn catch_up() {
-  latest = Attempt(@progress, @current.level_number)
+  latest = Attempt(@progress, @current.level)
   if latest.game.moves != @current.moves() { show(latest) }
 }
 
