@@ -10,7 +10,8 @@ live saved = storage.slot("progress", Progress {}, on.outside_change: catch_up()
 pub live progress = @saved.value
 
 // Each tab stays in its own cave, wherever another one goes.
-pub var current = Attempt(@progress, levels.first_where(it => it.id == @progress.current) else levels[0])
+pub var current =
+  Attempt(@progress, levels.first_where(it => it.id == @progress.current) else levels[0])
 
 pub var hint: Hint? = none
 
@@ -28,9 +29,7 @@ pub fn take_up(next: Attempt) {
 }
 
 // These two go by the newest saved progress, since another tab's save may not have been heard yet.
-pub fn enter(level: Level) {
-  show(@saved.change(it => attempt.enter(edit it, level)))
-}
+pub fn enter(level: Level) { show(@saved.change(it => attempt.enter(edit it, level))) }
 
 pub fn undo_restart() {
   restarted = copy @current
