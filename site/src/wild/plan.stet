@@ -20,7 +20,7 @@ pub data Span { left: Int, right: Int }
 // the channels in the rock above them.
 pub data Tier { middle: Int, stones: List<Formation>, feeds: List<Span> = [] }
 
-// No spike is golden yet.
+// This has only what the rock's shape depends on. tuning.stet settles how the water behaves.
 pub data Plan {
   width: Size,
   height: Size,
@@ -33,7 +33,7 @@ pub data Plan {
 data Site { x: Int, first: Int = 0, second: Int = 0 }
 
 // A crack, and the places in the top tier of the stones that it feeds. They differ at a fork.
-data Inlet { x: Int, units: Size, left: Int, right: Int }
+data Inlet { x: Int, left: Int, right: Int }
 
 fn Inlet.is_fork(self) -> Bool { @left != @right }
 
@@ -95,8 +95,7 @@ fn sites_above(below: [Site], edit dice: Dice) -> List<Site>? {
     if left == skipped { continue }
     x = dice.between(below[left].x, below[left + 1].x)
     if sites.last() is some(last) and x - last.x < stone_gap { return none }
-    first = left + dice.between(0, 1)
-    sites.push(Site { x, first, second: 2 * left + 1 - first })
+    sites.push(Site { x, first: left, second: left + 1 })
   }
 
   sites
@@ -104,18 +103,15 @@ fn sites_above(below: [Site], edit dice: Dice) -> List<Site>? {
 
 fn draw_stone(x: Int, middle: Int, tallest: Int, edit dice: Dice) -> Formation {
   half_height = min(dice.pick([2, 3, 3, 3, 3, 4, 4]), tallest)
-  capacity = min(dice.pick([1, 2, 2, 3, 3]), half_height)
   top = middle + dice.between(0, 1) - half_height
-  Formation { x, top, half_height, head_start: half_height - capacity, is_marked: false }
+  Formation { x, top, half_height, head_start: 0, is_marked: false }
 }
 
 fn draw_inlets(count: Int, stones: [Formation], edit dice: Dice) -> List<Inlet>? {
   var inlets = List<Inlet>(), x = stones[0].x + dice.between(-3, 3)
   for _ in 0..count {
     inlet = try draw_inlet(x, stones, edit dice)
-    if inlets.last() is some(last) and (inlet.left < last.right or is_twin(inlet, last)) {
-      return none
-    }
+    if inlets.last() is some(last) and inlet.left < last.right { return none }
 
     inlets.push(inlet)
     x += dice.between(crack_gap, 9)
@@ -125,21 +121,19 @@ fn draw_inlets(count: Int, stones: [Formation], edit dice: Dice) -> List<Inlet>?
   if feeds_all and inlets.count(it => it.is_fork()) <= 2 { inlets } else { none }
 }
 
-fn is_twin(inlet: Inlet, other: Inlet) -> Bool { Inlet { ..inlet, x: other.x } == other }
-
 fn draw_inlet(x: Int, stones: [Formation], edit dice: Dice) -> Inlet? {
   for right in 1..stones.size {
     pair = stones[right - 1..=right]
     has_room = pair[0].x + 2 <= x <= pair[1].x - 2 and pair.all(it => it.top > rows_of_rock)
     if has_room and pair[1].x - pair[0].x <= 12 and not dice.one_in(3) {
-      return Inlet { x, units: dice.between(3, 5), left: right - 1, right }
+      return Inlet { x, left: right - 1, right }
     }
   }
 
   nearest = try stones.min_by(stone => (stone.x - x).abs())
   if (nearest.x - x).abs() > 4 { return none }
   at = try stones.find(nearest)
-  Inlet { x, units: dice.pick([1, 2, 2, 3, 3, 3, 4, 4]), left: at, right: at }
+  Inlet { x, left: at, right: at }
 }
 
 // Numbers the junctions from upstream to downstream, and names them as the twelve's are named.
@@ -148,7 +142,7 @@ fn join_up(inlets: [Inlet], sites: [List<Site>], tiers: [Tier]) -> (List<Crack>,
   var cracks = List<Crack>(), junctions = List<Junction>()
   for inlet in inlets {
     to = if inlet.is_fork() { junctions.size } else { forks + inlet.left }
-    cracks.push(Crack { x: inlet.x, units: inlet.units, to })
+    cracks.push(Crack { x: inlet.x, units: 1, to })
     if not inlet.is_fork() { continue }
     junctions.push(Junction {
       name: letter('Y', to),
