@@ -1,17 +1,10 @@
 import ./name { Depth, Name, Number }
-import ./plan { draw_plan }
-
-fn carved(name: Name) -> Cave {
-  var dice = Dice(name)
-  loop {
-    if carve(draw_plan(name.depth, edit dice), edit dice) is some(cave) { return cave }
-  }
-}
+import ./samples { rough_cave }
 
 test "rock surrounds the hollow, and each stone spans a chamber that's level beside it" (
   number: Number,
 ) {
-  cave = carved(Name(each(Depth.all), number))
+  cave = rough_cave(Name(each(Depth.all), number))
   for cell in cave.hollow {
     expect 0 < cell.x < cave.width - 1 and cell.y < cave.height - 1
   }
