@@ -1,6 +1,8 @@
-import ../caves/catalog { levels }
+import ../caves/choices { each_level, each_wild_name }
 import ../rules/cave { Cell }
 import ../rules/samples { sample }
+import ../wild/maker { make }
+import ./labels { tag_of }
 
 test "each channel runs from what feeds it to what it feeds" {
   ends = lay_out(sample).map(it => (it.source, it.line[0], it.line[segments]))
@@ -13,7 +15,7 @@ test "each channel runs from what feeds it to what it feeds" {
 }
 
 test "no channel is drawn through a chamber, and every cave has a drain into the river" {
-  cave = levels[each(0..levels.size)].cave
+  cave = each_level(50).cave
   all = lay_out(cave)
   expect all.any(it => it.to == cave.river() and it.line[segments].y == river_surface(cave))
   for point in all.flat_map(it => it.line[1..segments]) {
@@ -33,7 +35,7 @@ fn ends_of(junction: Junction) -> (Point, Point) {
 }
 
 test "in every cave, each channel runs downhill from its source to a junction or into the river" {
-  cave = levels[each(0..levels.size)].cave
+  cave = each_level(50).cave
   for it in lay_out(cave) {
     (first, last) = (it.line[0], it.line[segments])
     source = match it.source {
@@ -52,10 +54,45 @@ test "in every cave, each channel runs downhill from its source to a junction or
 }
 
 test "a fork's odd unit goes left, as the page says" {
-  cave = levels[each(0..levels.size)].cave
+  cave = each_level(50).cave
   for it in lay_out(cave) {
     if it.source is :first(at) and cave.junctions[at].feature is :fork(_) {
       expect it.line[segments].x < it.line[0].x
+    }
+  }
+}
+
+fn turn(a: Point, b: Point, c: Point) -> F64 {
+  (b.x - a.x) * (c.y - a.y) - (b.y - a.y) * (c.x - a.x)
+}
+
+fn do_cross(one: [Point], other: [Point]) -> Bool {
+  for i in 1..one.size {
+    for j in 1..other.size {
+      (a, b, c, d) = (one[i - 1], one[i], other[j - 1], other[j])
+      if turn(a, b, c) * turn(a, b, d) < 0.0 and turn(c, d, a) * turn(c, d, b) < 0.0 { return true }
+    }
+  }
+
+  false
+}
+
+// Labels are at their largest on a phone, where they're 1.7 cells high.
+test "in a wild cave, a channel crosses no other, and passes under no tag but its own" {
+  set_time_limit(120s)
+  cave = make(each_wild_name(50)).cave
+  all = lay_out(cave)
+  for at, it in all {
+    // Those that join may touch as they do, and so may a fork's.
+    for other in all[..at].filter(other => other.to != it.to or it.to == cave.river()) {
+      expect other.line[0] == it.line[0] or not do_cross(it.line, other.line)
+    }
+
+    for place, junction in cave.junctions {
+      :formation(stone) = junction.feature else continue
+      tag = tag_of(stone, 1.7)
+      expect place == it.to
+        or it.line.all(point => point.distance_to(tag.middle) > tag.radius + 0.2)
     }
   }
 }

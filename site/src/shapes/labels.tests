@@ -1,6 +1,7 @@
-import ../caves/catalog { levels }
+import ../caves/choices { each_level, each_wild_name }
 import ../picture/rainfall { Rainfall }
 import ../rules/game { Game }
+import ../wild/maker { make }
 import ./channels { lay_out }
 
 // Every set of channels that one rain can run through, as their places in `all`.
@@ -21,7 +22,7 @@ fn wet_sets(cave: Cave, all: [Channel]) -> Set<List<Int>> {
 
 test "in every cave and at any size, a forecast's numbers touch their channels and no other label" {
   set_time_limit(300s)
-  cave = levels[each(0..levels.size)].cave
+  cave = each_level(10).cave
   all = lay_out(cave)
   for set in wet_sets(cave, all) {
     wet = set.map(at => all[at])
@@ -39,6 +40,25 @@ test "in every cave and at any size, a forecast's numbers touch their channels a
         expect labels.all(it => it.middle.distance_to(load.middle) >= it.radius + load.radius)
         labels.push(load)
       }
+    }
+  }
+}
+
+test "in a wild cave, even the largest tags are clear of each other, the other stones and the sky" {
+  set_time_limit(120s)
+  var stones = List<Formation>()
+  for junction in make(each_wild_name(50)).cave.junctions {
+    if junction.feature is :formation(stone) { stones.push(stone) }
+  }
+
+  for stone in stones {
+    tag = tag_of(stone, 1.7)
+    expect tag.middle.y > tag.radius
+    for other in stones.filter(other => other != stone) {
+      // A stone is less than a cell wide on each side of its middle.
+      nearest = Point(root(other).x, tag.middle.y.clamp(F64(other.top), F64(other.floor())))
+      expect tag.overlap(tag_of(other, 1.7)) == 0.0
+      expect tag.overlap(Disc { middle: nearest, radius: 1.0 }) == 0.0
     }
   }
 }

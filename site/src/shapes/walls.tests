@@ -1,4 +1,4 @@
-import ../caves/catalog { levels }
+import ../caves/choices { each_level }
 import ./geometry { center }
 
 // A point is inside if a ray from it crosses the walls an odd number of times.
@@ -16,7 +16,7 @@ fn is_inside(point: Point, walls: [List<Point>]) -> Bool {
 }
 
 test "the walls enclose the middle of every hollow cell, and of no rock" {
-  cave = levels[each(0..levels.size)].cave
+  cave = each_level(10).cave
   walls = trace_walls(cave.hollow)
   for y in 0..cave.height {
     for x in 0..cave.width {

@@ -13,12 +13,12 @@ const least_for_wall = 7
 // The roost is at the mouth until a puzzle is set. It gives none if the hollow came out badly.
 pub fn carve(plan: Plan, edit dice: Dice) -> Cave? {
   var hollow = Set<Cell>(), landings = List.filled(plan.tiers.size, List<Int>())
-  way_in = try dice.sample(corridors(plan.tiers[0]), 1).first()
+  way_in = try dice.sample(corridors(plan.tiers[0], plan.width), 1).first()
   (mouth_x, landing) = dig_shaft(way_in, 0, plan.tiers[0].middle, edit hollow, edit dice)
   landings[0].push(landing)
   for at in 1..plan.tiers.size {
     (upper, lower) = (plan.tiers[at - 1], plan.tiers[at])
-    for corridor in dice.sample(corridors(lower), dice.pick([1, 2, 2, 2, 2, 3])) {
+    for corridor in dice.sample(corridors(lower, plan.width), dice.pick([1, 2, 2, 2, 2, 3])) {
       (head, foot) = dig_shaft(corridor, upper.middle + 1, lower.middle, edit hollow, edit dice)
       landings[at - 1].push(head)
       landings[at].push(foot)
@@ -41,17 +41,14 @@ pub fn carve(plan: Plan, edit dice: Dice) -> Cave? {
 }
 
 // The columns where a shaft could come down to a tier: at each side, and between its channels.
-fn corridors(tier: Tier) -> List<Span> {
+fn corridors(tier: Tier, width: Int) -> List<Span> {
   (first, last) = (tier.feeds[0], tier.feeds[tier.feeds.size - 1])
   var all: List<Span> = [Span { left: max(first.left - 6, 1), right: first.left - 3 }]
   for at in 1..tier.feeds.size {
     all.push(Span { left: tier.feeds[at - 1].right + 2, right: tier.feeds[at].left - 2 })
   }
 
-  all.push(Span {
-    left: last.right + 3,
-    right: min(last.right + 6, tier.stones[tier.stones.size - 1].x + 6),
-  })
+  all.push(Span { left: last.right + 3, right: min(last.right + 6, width - 2) })
 
   all.filter(it => it.left < it.right)
 }
@@ -88,9 +85,9 @@ fn dig_tier(tier: Tier, landings: [Int], edit hollow: Set<Cell>, edit dice: Dice
   for at in 1..tier.stones.size {
     (left, right) = (tier.stones[at - 1], tier.stones[at])
     has_shaft = landings.any(x => left.x < x < right.x)
-    if right.x - left.x >= least_for_wall and not has_shaft and dice.one_in(4) {
-      dig_end(left, 1, 2, tier, edit hollow, edit dice)
-      dig_end(right, -1, right.x - left.x - 5, tier, edit hollow, edit dice)
+    if right.x - left.x >= least_for_wall and not has_shaft and dice.one_in(3) {
+      dig_end(left, 1, 2, tier, edit hollow)
+      dig_end(right, -1, right.x - left.x - 5, tier, edit hollow)
     } else {
       dig_between(left, right, tier, edit hollow, edit dice)
     }
@@ -99,8 +96,8 @@ fn dig_tier(tier: Tier, landings: [Int], edit hollow: Set<Cell>, edit dice: Dice
   (first, last) = (tier.stones[0], tier.stones[tier.stones.size - 1])
   to_left = landings.map(x => first.x - x).max() else 0
   to_right = landings.map(x => x + 1 - last.x).max() else 0
-  dig_end(first, -1, max(to_left, 3), tier, edit hollow, edit dice)
-  dig_end(last, 1, max(to_right, 3), tier, edit hollow, edit dice)
+  dig_end(first, -1, max(to_left, dice.between(3, 4)), tier, edit hollow)
+  dig_end(last, 1, max(to_right, dice.between(3, 4)), tier, edit hollow)
 }
 
 // The roof and the floor slope from each stone toward a neck, or stay apart as in a hall.
@@ -111,9 +108,15 @@ fn dig_between(
   edit hollow: Set<Cell>,
   edit dice: Dice,
 ) {
-  lowest_roof = dice.between(max(left.top, right.top), tier.middle)
-  highest_floor = dice.between(tier.middle + 2, min(left.floor(), right.floor()))
-  (level_roof, level_floor) = (dice.between(1, 2), dice.between(1, 2))
+  is_hall = dice.one_in(4)
+  lowest_roof = if is_hall { max(left.top, right.top) } else { tier.middle - dice.pick([0, 0, 1]) }
+  highest_floor = if is_hall {
+    min(left.floor(), right.floor())
+  } else {
+    lowest_roof + dice.pick([2, 2, 3])
+  }
+
+  (level_roof, level_floor) = (dice.pick([1, 1, 2]), dice.pick([1, 1, 2]))
   for x in left.x + 1..right.x {
     var roof = lowest_roof, floor = highest_floor
     for stone in [left, right] {
@@ -122,25 +125,23 @@ fn dig_between(
       floor = max(floor, stone.floor() - max(distance - level_floor, 0))
     }
 
+    // A tall stone's chamber mustn't open out above or beneath a short neighbor.
+    for stone in [left, right] {
+      slack = 2 * ((x - stone.x).abs() - 1)
+      (roof, floor) = (max(roof, stone.top - slack), min(floor, stone.floor() + slack))
+    }
+
     dig(x, roof, floor, edit hollow)
   }
 }
 
 // Tapers a chamber to its end, which is `length` columns from the stone in that direction.
-fn dig_end(
-  stone: Formation,
-  direction: Int,
-  length: Int,
-  tier: Tier,
-  edit hollow: Set<Cell>,
-  edit dice: Dice,
-) {
-  var roof = stone.top, floor = stone.floor()
-  for distance in 1..=length {
-    dig(stone.x + direction * distance, roof, floor, edit hollow)
-    is_last = distance + 1 == length
-    if is_last or not dice.one_in(3) { roof = min(roof + 1, tier.middle) }
-    if is_last or not dice.one_in(3) { floor = max(floor - 1, tier.middle + 2) }
+fn dig_end(stone: Formation, direction: Int, length: Int, tier: Tier, edit hollow: Set<Cell>) {
+  (drop, rise) = (tier.middle - stone.top, stone.floor() - tier.middle - 2)
+  steps = length - 1
+  for step in 0..length {
+    (roof, floor) = (stone.top + drop * step / steps, stone.floor() - rise * step / steps)
+    dig(stone.x + direction * (step + 1), roof, floor, edit hollow)
   }
 }
 

@@ -13,10 +13,8 @@ test "rock surrounds the hollow, and each stone spans a chamber that's level bes
   for junction in cave.junctions {
     :formation(stone) = junction.feature else continue
     for y in stone.top - 1..=stone.floor() {
-      is_inside = stone.top <= y < stone.floor()
-      expect cave.hollow.has(Cell { x: stone.x, y }) == is_inside
-      if is_inside {
-        expect [-1, 1].all(side => cave.hollow.has(Cell { x: stone.x + side, y }))
+      for x in stone.x - 1..=stone.x + 1 {
+        expect cave.hollow.has(Cell { x, y }) == (stone.top <= y < stone.floor())
       }
     }
   }

@@ -38,10 +38,11 @@ data Inlet { x: Int, left: Int, right: Int }
 fn Inlet.is_fork(self) -> Bool { @left != @right }
 
 pub fn draw_plan(depth: Depth, edit dice: Dice) -> Plan {
-  // The count is drawn just once, or the fewer cracks would be favored for fitting more often.
-  crack_count = dice.between(depth.cracks.0, depth.cracks.1)
+  // These are drawn just once, or whichever fits more often would be favored.
+  (crack_count, has_fork) = (dice.between(depth.cracks.0, depth.cracks.1), dice.one_in(2))
   loop {
-    if try_plan(depth, crack_count, edit dice) is some(plan) { return plan }
+    plan = try_plan(depth, crack_count, edit dice) else continue
+    if (plan.junctions[0].feature is :fork(_)) == has_fork { return plan }
   }
 }
 
@@ -61,6 +62,12 @@ fn try_plan(depth: Depth, crack_count: Int, edit dice: Dice) -> Plan? {
     tiers.push(Tier { middle, stones: row.map(it => draw_stone(it.x, middle, tallest, edit dice)) })
   }
 
+  for at in 1..tiers.size {
+    if tiers[at - 1].stones.any(upper => tiers[at].stones.any(lower => crowds(upper, lower))) {
+      return none
+    }
+  }
+
   inlets = try draw_inlets(crack_count, tiers[0].stones, edit dice)
   tiers[0].feeds =
     inlets.map(it => span([it.x - 1, it.x + 1, sites[0][it.left].x, sites[0][it.right].x]))
@@ -71,6 +78,11 @@ fn try_plan(depth: Depth, crack_count: Int, edit dice: Dice) -> Plan? {
 
   (cracks, junctions) = join_up(inlets, sites, tiers)
   Plan { width, height: depth.tiers * tier_rows + 2, tiers, cracks, junctions }
+}
+
+// Whether a stone's channels would have no room to part above the tag of one that's under it.
+fn crowds(upper: Formation, lower: Formation) -> Bool {
+  upper.x == lower.x and lower.top - upper.floor() <= rows_of_rock
 }
 
 fn span(columns: [Int]) -> Span {
@@ -124,7 +136,9 @@ fn draw_inlets(count: Int, stones: [Formation], edit dice: Dice) -> List<Inlet>?
 fn draw_inlet(x: Int, stones: [Formation], edit dice: Dice) -> Inlet? {
   for right in 1..stones.size {
     pair = stones[right - 1..=right]
-    has_room = pair[0].x + 2 <= x <= pair[1].x - 2 and pair.all(it => it.top > rows_of_rock)
+
+    // A fork's three channels each need room for a forecast's number.
+    has_room = pair[0].x + 3 <= x <= pair[1].x - 3 and pair.all(it => it.top > rows_of_rock)
     if has_room and pair[1].x - pair[0].x <= 12 and not dice.one_in(3) {
       return Inlet { x, left: right - 1, right }
     }

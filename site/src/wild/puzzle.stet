@@ -34,10 +34,18 @@ pub fn set_puzzle(carved: Cave, name: Name, edit dice: Dice) -> Cave? {
     goals = find_goals(goldens, roost_rooms, milestones(positions, rooms, par), par)
     for goal in dice.sample(goals, 4) {
       roost = dice.pick(roosts.filter(cell => (rooms.around(cell) & goal.roosts) != 0))
-      wins = positions.map(it => has_all(it.columns, goal.golden) and (rooms.free(it.columns) & rooms.around(roost)) != 0)
-      if one_crack_wins(positions, wins) or chance_at_random(positions, wins) > certain / 5 { continue }
+      wins = positions.map(
+        it => has_all(it.columns, goal.golden)
+          and (rooms.free(it.columns) & rooms.around(roost)) != 0
+      )
+      if one_crack_wins(positions, wins) or chance_at_random(positions, wins) > certain / 5 {
+        continue
+      }
+
       for at in 0..junctions.size {
-        if edit junctions[at].feature is :formation(stone) { stone.is_marked = has_all(goal.golden, bit(at)) }
+        if edit junctions[at].feature is :formation(stone) {
+          stone.is_marked = has_all(goal.golden, bit(at))
+        }
       }
 
       return Cave { ..carved, roost, cracks, junctions }
@@ -53,7 +61,9 @@ fn has_all(set: Bits, wanted: Bits) -> Bool { (set & wanted) == wanted }
 fn places_to_roost(cave: Cave) -> List<Cell> {
   var stones = List<Formation>()
   for junction in cave.junctions {
-    if junction.feature is :formation(stone) and junction.first == cave.river() { stones.push(stone) }
+    if junction.feature is :formation(stone) and junction.first == cave.river() {
+      stones.push(stone)
+    }
   }
 
   cave.hollow.keys().filter(cell => {
@@ -87,7 +97,11 @@ fn milestones(positions: [Position], rooms: Rooms, par: Int) -> List<Milestone> 
   var seen = Set<Bits>(), all = List<Milestone>()
   for position in positions {
     if position.rains <= par and seen.add(position.columns) {
-      all.push(Milestone { columns: position.columns, rains: position.rains, free: rooms.free(position.columns) })
+      all.push(Milestone {
+        columns: position.columns,
+        rains: position.rains,
+        free: rooms.free(position.columns),
+      })
     }
   }
 
