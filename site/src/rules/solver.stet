@@ -1,6 +1,6 @@
 // Looks ahead, for hints and to check each cave's par.
 import ./cave { Cave }
-import ./game { Game, replay }
+import ./game { Game }
 import ./laws
 
 part proofs/solver
@@ -108,9 +108,11 @@ pub fn advise(game: Game) -> Hint? {
 
   if solve(game) is some(moves) { return :rain_on(try moves.first(), moves.size) }
 
-  // Every cave can be won from its start, so that long search is left out.
+  // Every cave can be won from its start, so that long search is left out. So is the search before
+  // a rain that grew nothing, since there's no limit to those.
+  past = history(game)
   var kept = game.moves.size - 1
-  while kept > 0 and solve(replay(copy game.cave, game.moves[..kept])) is none {
+  while kept > 0 and (past[kept].deposits == past[kept + 1].deposits or solve(past[kept]) is none) {
     // No shorter way back would do.
     invariant kept < game.moves.size
       and (every undone in 0..game.moves.size - kept { not can_win_after_undoing(undone, game) })
@@ -119,6 +121,23 @@ pub fn advise(game: Game) -> Hint? {
   }
 
   :go_back(game.moves.size - kept)
+}
+
+// The game as it was after each number of its rains, from none to all.
+fn history(game: Game) -> List<Game> {
+  claim result.size == game.moves.size + 1
+  claim every count, past in result {
+    identical(past.cave.value, game.cave.value) and past.moves == game.moves[..count]
+  }
+
+  var all: List<Game> = [Game(copy game.cave)]
+  for at, crack in game.moves {
+    var next = copy all[at]
+    next.rain(crack)
+    all.push(next)
+  }
+
+  all
 }
 
 spec fn can_win_after_undoing(rains: Int, game: Game) -> Bool {
