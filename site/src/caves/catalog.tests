@@ -1,4 +1,5 @@
 import ../rules/cave { Cell }
+import ./choices { each_level }
 import ./model { Model }
 import ../rules/game { Game, replay }
 import ../rules/solver { solve }
@@ -55,7 +56,7 @@ test "any rains leave the same cells, drain and outcome as the plain model" (pre
 // The model alone steers this search, so it checks each par without the solver.
 test "every position that a player can reach agrees with the plain model, and so does the par" {
   set_time_limit(300s)
-  level = levels[each(0..levels.size)]
+  level = each_level(4)
   var queue = Deque<(Game, Model)>(), seen = Set.of([Model(level.id).rows]), wins = List<Int>()
   queue.push_back((Game(level.cave), Model(level.id)))
   while queue.pop_front() is some((game, model)) {

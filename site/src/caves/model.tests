@@ -1,6 +1,9 @@
 // A second, plain version of the rules. It plays on the characters of a survey, and shares no code
 // with the real one.
 import ../rules/game { Outcome }
+import ../wild/drawing { survey_of }
+import ../wild/maker { make }
+import ../wild/name { read_id }
 
 const files = embed "../caves/"
 
@@ -11,10 +14,15 @@ pub type Model {
   pub readonly drained: Int = 0,
 }
 
-// The cave with this id, from the file of the same name.
-pub fn Model.new(id: Str) -> Model {
+// One of the twelve has its survey in the file that's named for its id.
+fn survey_for(id: Str) -> Text {
+  if read_id(id) is some(name) { return survey_of(make(name).cave) }
   (_, bytes) = files.first_where(((name, _)) => name == "{id}.txt") else panic("no such cave")
-  survey = bytes.utf8_lossy()
+  bytes.utf8_lossy()
+}
+
+pub fn Model.new(id: Str) -> Model {
+  survey = survey_for(id)
   var model = Model { rows: [], legend: [] }
   for line in survey.lines() {
     if line.has('#') { model.rows.push(line.bytes) }

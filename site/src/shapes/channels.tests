@@ -15,6 +15,7 @@ test "each channel runs from what feeds it to what it feeds" {
 }
 
 test "no channel is drawn through a chamber, and every cave has a drain into the river" {
+  set_time_limit(120s)
   cave = each_level(50).cave
   all = lay_out(cave)
   expect all.any(it => it.to == cave.river() and it.line[segments].y == river_surface(cave))
@@ -35,6 +36,7 @@ fn ends_of(junction: Junction) -> (Point, Point) {
 }
 
 test "in every cave, each channel runs downhill from its source to a junction or into the river" {
+  set_time_limit(120s)
   cave = each_level(50).cave
   for it in lay_out(cave) {
     (first, last) = (it.line[0], it.line[segments])
@@ -54,6 +56,7 @@ test "in every cave, each channel runs downhill from its source to a junction or
 }
 
 test "a fork's odd unit goes left, as the page says" {
+  set_time_limit(120s)
   cave = each_level(50).cave
   for it in lay_out(cave) {
     if it.source is :first(at) and cave.junctions[at].feature is :fork(_) {

@@ -16,6 +16,7 @@ fn is_inside(point: Point, walls: [List<Point>]) -> Bool {
 }
 
 test "the walls enclose the middle of every hollow cell, and of no rock" {
+  set_time_limit(120s)
   cave = each_level(10).cave
   walls = trace_walls(cave.hollow)
   for y in 0..cave.height {

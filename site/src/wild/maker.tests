@@ -1,5 +1,7 @@
 // The ticket's rules for wild caves, checked by the real rules and not by the maker's quick search.
+import codec
 import random
+import sha256 { Sha256 }
 import ../caves/choices { each_wild_name }
 import ../rules/cave { Cave }
 import ../rules/game { replay }
@@ -77,4 +79,18 @@ test "a depth's first fifty caves all differ, and random presses win at most one
   }
 
   expect wins <= 50 * 40 / 5
+}
+
+// If this fails, people's links and saved rains would lead to other caves. Mend the code, and
+// leave these digests as they are.
+test "every wild cave is just what it has always been" {
+  set_time_limit(600s)
+  (depth, expected) = each(
+    (Depth.shallow, "fe23ec4349ce9182"),
+    (:deep, "6d6ab2f835caf1cf"),
+    (:abyss, "9e5c33c63671a296"),
+  )
+  var all = Sha256()
+  for name in names_at(depth) { all.add(survey_of(make(name).cave)) }
+  expect codec.hex(all.digest()[..8]) == expected
 }
