@@ -1,6 +1,5 @@
 import icons { Icon }
 import widgets/shortcuts
-import ./caves/catalog { levels }
 import ./chooser { Chooser }
 import ./help { Help }
 import ./keys { Request }
@@ -8,6 +7,7 @@ import ./panel { Panel }
 import ./play
 import ./sound { Speaker, WebAudio }
 import ./stage { Stage }
+import ./travel
 
 with Speaker = WebAudio {}
 
@@ -16,6 +16,7 @@ var shows_help = false
 var listener = shortcuts.Listener()
 
 fn carry_out(request: Request) {
+  if travel.is_waiting and request is not :choose | :help { return }
   match request {
     :rain(crack) => play.rain(crack)
     :undo => play.undo()
@@ -36,13 +37,15 @@ fn press_key(event: KeyEvent) {
 
 // In a small window, the last cave may have been left with the page scrolled down to its panel.
 task show_new_cave {
-  restart on play.level_number
+  restart on travel.place
 
   await next_draw()
   Window.scroll("html", 0, 0)
 }
 
 view Page() {
+  heading = travel.place.heading()
+
   <main class="dark" on.keydown={press_key(event)} on.pointerdown={play.begin_press(event.touch)}>
     <header>
       <h1>"When the Stones Meet"</h1>
@@ -60,14 +63,21 @@ view Page() {
         </button>
       </div>
       <hgroup>
-        <p>"Cave {play.level_number + 1} of {levels.size}"</p>
-        <h2>{play.level.title}</h2>
+        <p>{heading.caption}</p>
+        <h2>{heading.title}</h2>
       </hgroup>
       <button on.click={@is_choosing = true}><Icon name={icons.map}/>"Caves"</button>
-      <p class="lesson">{play.level.lesson}</p>
+      <p class="lesson">{heading.lesson}</p>
+      if travel.came_by_bad_link {
+        <p class="bad-link" role="alert">"That link doesn't lead to a cave."</p>
+      }
     </header>
-    <Stage/>
-    <Panel/>
+    if travel.is_waiting {
+      <p class="waiting" role="status"><span class="spinner"></span>"Making {heading.title}…"</p>
+    } else {
+      <Stage/>
+      <Panel/>
+    }
     if @shows_help { <Help on.close={@shows_help = false}/> }
     if @is_choosing { <Chooser on.close={@is_choosing = false}/> }
   </main>

@@ -6,9 +6,9 @@ import ./caves/catalog { Level, levels }
 import ./picture/backdrop { draw_backdrop }
 import ./picture/brush { fresh_pen }
 import ./picture/stones { draw_stone }
-import ./play
 import ./session
 import ./shapes/frame { fit }
+import ./travel
 import ./words
 
 pub view Chooser(on.close) {
@@ -24,10 +24,10 @@ pub view Chooser(on.close) {
         best = session.progress.record_in(level)
         <button
           class="plain"
-          aria-current={number == play.level_number}
-          autofocus={number == play.level_number}
+          aria-current={travel.place == :numbered(number)}
+          autofocus={travel.place == :numbered(number)}
           on.click={
-            play.enter(number)
+            travel.go_to(:numbered(number))
             on.close()
           }
         >

@@ -85,13 +85,13 @@ test "two tabs play two caves at once, and both wins are kept" {
   expect first_standings(one) == ["★ Perfect in 3 rains", "★ Perfect in 6 rains"]
 }
 
-test "the last cave has no next one" {
+test "the last of the twelve says how many are won" {
   tab = open_page()
   choose_cave(tab, 12)
   tab.click("Hint")
   expect news(tab).ends_with("You can win in 13 rains from here.")
   rain_on(tab, [1, 3, 3, 3, 2, 2, 2, 1, 4, 5, 5, 4, 4])
-  expect tab.is_visible("That was the last cave. You've won 1 of 12.")
+  expect tab.is_visible("You've won 1 of 12.")
 }
 
 test "only real records of real caves count toward the total" {
@@ -99,5 +99,5 @@ test "only real records of real caves count toward the total" {
   tab.store(:local, "progress", `{"best":{"first-drip":-4,"ladder":9,"gone":5}}`)
   choose_cave(tab, 12)
   rain_on(tab, [1, 3, 3, 3, 2, 2, 2, 1, 4, 5, 5, 4, 4])
-  expect tab.is_visible("That was the last cave. You've won 2 of 12.")
+  expect tab.is_visible("You've won 2 of 12.")
 }

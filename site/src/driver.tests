@@ -2,11 +2,11 @@
 import test_tabs { BoundingBox, BrowserTab, TestColor, css, open_blank_tab, wait }
 
 // Opens the page at a low frame rate, which makes long waits cheap.
-pub fn open_page(has_touch_screen: Bool = false) -> BrowserTab {
-  tab = open_blank_tab()
+pub fn open_page(has_touch_screen: Bool = false, address: Str = "/", browser: Str = "tab") -> BrowserTab {
+  tab = open_blank_tab(browser: browser)
   if has_touch_screen { tab.add_touch_screen() }
   tab.set_frame_rate(4)
-  tab.visit("/")
+  tab.visit(address)
   wait(1s)
   tab
 }
@@ -48,6 +48,30 @@ pub fn news(tab: BrowserTab) -> Text { tab.texts(css(".news [role=status]")).joi
 pub fn choose_cave(tab: BrowserTab, number: Int) {
   tab.click("Caves")
   tab.click(css(".caves button:nth-child({number})"))
+}
+
+// Goes to an address, and waits for any wild cave to be made.
+pub fn follow_link(tab: BrowserTab, address: Str) {
+  tab.visit(address)
+  wait(500ms)
+}
+
+pub fn heading(tab: BrowserTab) -> Text { tab.texts(css("hgroup p, hgroup h2")).join(" | ") }
+
+pub fn years(tab: BrowserTab) -> Text { tab.texts(css(".goals dd"))[2] }
+
+// Rains where Hint says, this many times, and gives the cracks that it named.
+pub fn follow_hints(tab: BrowserTab, count: Int) -> List<Int> {
+  var cracks = List<Int>()
+  for _ in 0..count {
+    tab.press("h")
+    advice = news(tab).strip_prefix("Try crack ") else panic("the hint names no crack")
+    cracks.push(Int(advice[0] - '0'))
+    tab.press(advice[..1])
+  }
+
+  wait(6s)
+  cracks
 }
 
 pub fn is_inside(inner: BoundingBox, outer: BoundingBox) -> Bool {

@@ -28,6 +28,9 @@
 .bats { color: var(--bat) }
 .news.bats_shut_in h3, .bats.shut { color: var(--alarm) }
 
+.onward { display: flex; align-items: center; gap: 0.75rem }
+.onward button { flex: 1 }
+
 .controls { display: flex; gap: 0.5rem }
 .controls button { flex: 1; min-height: 2.5rem }
 

@@ -3,6 +3,7 @@ import icons { Icon }
 import ./caves/catalog { levels }
 import ./play
 import ./session
+import ./travel
 import ./words
 
 pub view Panel() {
@@ -63,14 +64,13 @@ view News() {
 }
 
 view Onward() {
-  if play.level_number + 1 < levels.size {
-    <button class="primary" autofocus on.click={play.enter(play.level_number + 1)}>
-      "Next cave"
-    </button>
-  } else {
-    won = levels.count(level => session.progress.record_in(level) is not none)
-    <p class="gold">"That was the last cave. You've won {won} of {levels.size}."</p>
-  }
+  <div class="onward">
+    if travel.place == :numbered(levels.size - 1) {
+      won = levels.count(level => session.progress.record_in(level) is not none)
+      <p class="gold">"You've won {won} of {levels.size}."</p>
+    }
+    <button class="primary" autofocus on.click={travel.go_to(travel.place.next())}>"Next cave"</button>
+  </div>
 }
 
 view Controls() {

@@ -92,7 +92,7 @@ fn around_mouth(tab: BrowserTab, level_number: Int) -> BoundingBox {
 test "in any window, however it's scrolled, a win moves nothing and is in sight, clear of the mouth" {
   set_time_limit(300s)
 
-  // The Squeeze has the longest lesson, and the Cathedral has no next cave.
+  // The Squeeze has the longest lesson, and the Cathedral has the longest news.
   number = each(0, 5, 11)
   winning = solve(Game(levels[number].cave)) else panic("it can't be won")
   last = winning.size - 1
@@ -113,7 +113,7 @@ test "in any window, however it's scrolled, a win moves nothing and is in sight,
       expect tab.has_text(css(".news"), "The stones have met")
       expect is_in_sight(tab, css(".news"), width, height)
       expect not tab.bounding_box(css(".news")).overlaps(around_mouth(tab, number))
-      if number < 11 { expect tab.is_focused("Next cave") }
+      expect tab.is_focused("Next cave")
       tab.press("u")
     }
   }

@@ -1,5 +1,5 @@
 // The game in progress, and all that the player can do to it.
-import ./caves/catalog { levels }
+import ./caves/catalog { Level }
 import ./motion
 import ./session { finish_rain, take_up }
 import ./sound
@@ -7,7 +7,6 @@ import ./sound
 const rows_per_second = 10.0
 
 pub live level = session.current.level
-pub live level_number = levels.find_where(it => it.id == @level.id) else 0
 pub live game = session.current.game
 pub live falling = session.current.falling
 pub live moves = session.current.moves()
@@ -124,8 +123,8 @@ pub fn restart() {
   take_up(next)
 }
 
-pub fn enter(number: Int) {
+pub fn enter(level: Level) {
   @pointed = none
   choose_no_cloud()
-  session.enter(levels[number])
+  session.enter(level)
 }

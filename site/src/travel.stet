@@ -1,0 +1,55 @@
+// Which cave the player has chosen, the wait for a wild one, and the address that names it.
+import router
+import worker
+import ./caves/catalog { levels }
+import ./place { Place, find_place }
+import ./play
+import ./session
+import ./wild/maker { make }
+import ./wild/name { Name, read_id }
+
+pub var place = first_place()
+
+// This is true from a link that names no cave until another cave is chosen.
+pub var came_by_bad_link = router.query("wild") is not none and linked_name() is none
+
+// Until the chosen cave has been made, the session holds another, which mustn't be shown or played.
+pub live is_waiting = @place.id() != play.level.id
+
+fn linked_name() -> Name? { read_id(try router.query("wild")) }
+
+fn first_place() -> Place {
+  if linked_name() is some(name) { return :wild(name) }
+  find_place(session.progress.current) else :numbered(0)
+}
+
+pub fn go_to(chosen: Place) {
+  @place = chosen
+  @came_by_bad_link = false
+  match chosen {
+    :numbered(number) => play.enter(levels[number])
+    :wild(_) if @is_waiting => session.finish_rain()
+    :wild(_) => play.enter(play.level)
+  }
+}
+
+// A later choice stops this, so a cave that's no longer wanted is never entered.
+task make_wild_cave {
+  run while @is_waiting
+  restart on @place
+
+  :wild(name) = @place else return
+
+  // A page that has gone offline may not be able to load a worker.
+  play.enter(await worker.run(() => make(name)) else make(name))
+}
+
+task keep_address {
+  restart on @place
+
+  if @place is :wild(name) {
+    router.replace("/?wild={name.id()}")
+  } else if router.query("wild") is not none {
+    router.replace("/")
+  }
+}

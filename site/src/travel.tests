@@ -1,0 +1,109 @@
+// Links, the address, the wait for a wild cave, and Next cave.
+import json
+import test_tabs { BrowserTab, css, wait }
+import ./driver {
+  choose_cave, figures, follow_hints, follow_link, heading, news, open_page, rain_on, years,
+}
+import ./progress { Progress }
+
+with test_tabs
+
+const bad_link = "That link doesn't lead to a cave."
+
+fn saved_by(tab: BrowserTab) -> Progress {
+  json.decode<Progress>(tab.stored(:local, "progress") else "\{}")
+}
+
+fn win(tab: BrowserTab, name: Name) {
+  follow_link(tab, "/?wild={name.id()}")
+  _ = follow_hints(tab, name.par())
+  expect news(tab).ends_with("It can't be done sooner.")
+}
+
+test "a link that names no cave says so, and opens the last cave as it was left" {
+  set_time_limit(120s)
+  tab = open_page()
+  choose_cave(tab, 2)
+  rain_on(tab, [1, 1])
+  before = saved_by(tab)
+  for id in ["deep-0", "deep-1000", "muddy-5", "deep", "", "first-drip"] {
+    follow_link(tab, "/?wild={id}")
+    expect heading(tab).ends_with("Turning Water")
+      and figures(tab).ends_with("2,000 | 6,000 | 6 | 4 | 2")
+    expect tab.is_visible(bad_link) and tab.address() == "/" and saved_by(tab) == before
+  }
+
+  follow_link(tab, "/?from=a-friend&wild=deep-42")
+  expect not tab.is_visible(bad_link) and tab.address() == "/?wild=deep-42"
+  follow_link(tab, "/?wild=deep")
+  expect heading(tab).ends_with("Deep 42") and tab.is_visible(bad_link)
+  expect tab.address() == "/?wild=deep-42"
+  choose_cave(tab, 1)
+  expect not tab.is_visible(bad_link)
+}
+
+test "a link changes no rains or record, whatever is saved for its cave or any other" {
+  set_time_limit(120s)
+  tab = open_page()
+  tab.store(
+    :local,
+    "progress",
+    `{"current":"ladder","moves":{"deep-42":[0,9,1],"first-drip":[0,0,0],"ladder":[2]},"best":{"deep-42":1,"abyss-1":20}}`,
+  )
+  before = saved_by(tab)
+  for (id, gone_by) in [("deep-42", "1,000"), ("abyss-1", "0"), ("shallow-9", "0")] {
+    follow_link(tab, "/?wild={id}")
+    expect years(tab) == gone_by and saved_by(tab) == Progress { ..before, current: id }
+  }
+}
+
+test "Next cave leads from the Cathedral to Shallow 1 and from 999 to 1, and the count stays" {
+  set_time_limit(120s)
+  tab = open_page()
+  choose_cave(tab, 12)
+  rain_on(tab, [1, 3, 3, 3, 2, 2, 2, 1, 4, 5, 5, 4, 4])
+  expect figures(tab).ends_with("40 | 32 | 8") and tab.has_text(css(".news"), "won 1 of 12.")
+  tab.press("enter")
+  wait(500ms)
+  expect heading(tab).ends_with("Shallow 1") and tab.address() == "/?wild=shallow-1"
+  expect tab.count(css(".cloud")) == 3 and figures(tab).starts_with("0 of 2 | Open | 0 |")
+  _ = follow_hints(tab, Name(:shallow, 1).par())
+  tab.press("enter")
+  wait(500ms)
+  expect heading(tab).ends_with("Shallow 2")
+  win(tab, Name(:abyss, 999))
+  tab.click("Next cave")
+  wait(500ms)
+  expect heading(tab).ends_with("Abyss 1") and years(tab) == "0"
+  choose_cave(tab, 12)
+  expect tab.has_text(css(".news"), "won 1 of 12.") and tab.address() == "/"
+}
+
+test "two tabs share a wild cave's game, and a reload stays there wherever the other goes" {
+  set_time_limit(120s)
+  (one, other) = (open_page(address: "/?wild=deep-42"), open_page(address: "/?wild=deep-42"))
+  _ = follow_hints(one, 2)
+  expect (years(one), years(other)) == ("2,000", "2,000")
+  other.click("Restart")
+  expect (years(one), years(other)) == ("0", "0")
+  other.click("Undo")
+  expect (years(one), years(other)) == ("2,000", "2,000")
+  choose_cave(other, 1)
+  rain_on(other, [1])
+  one.reload()
+  wait(500ms)
+  expect heading(one).ends_with("Deep 42") and years(one) == "2,000"
+  expect heading(other).ends_with("First Drip") and years(other) == "1,000"
+}
+
+test "while a cave is being made the page says so, and no key plays the cave that was left" {
+  tab = open_page()
+  win(tab, Name(:shallow, 7))
+  before = saved_by(tab)
+  for key in ["enter", "u", "r", "1", "h", "?"] { tab.press(key) }
+  expect tab.is_visible("Making Shallow 8…") and tab.count(css(".cloud")) == 0
+  expect tab.is_visible("Rain, stone and bats") and tab.address() == "/?wild=shallow-8"
+  wait(500ms)
+  expect not tab.is_visible("Making Shallow 8…") and years(tab) == "0"
+  expect saved_by(tab) == Progress { ..before, current: "shallow-8" }
+}
