@@ -3,6 +3,7 @@ import ../picture/rainfall { Rainfall }
 import ../rules/game { Game }
 import ../wild/maker { make }
 import ./channels { lay_out }
+import ./geometry { smoothed }
 
 // Every set of channels that one rain can run through, as their places in `all`.
 fn wet_sets(cave: Cave, all: [Channel]) -> Set<List<Int>> {
@@ -36,7 +37,10 @@ test "in every cave and at any size, a forecast's numbers touch their channels a
       loads = place_loads(cave, wet, size)
       expect loads.size == wet.size
       for at, load in loads {
-        expect wet[at].line.any(point => point.distance_to(load.middle) < load.radius)
+        // A long channel's points are further apart than a label is wide, so this looks between
+        // them.
+        on_line = wet[at].line + smoothed(wet[at].line)
+        expect on_line.any(point => point.distance_to(load.middle) < load.radius)
         expect labels.all(it => it.middle.distance_to(load.middle) >= it.radius + load.radius)
         labels.push(load)
       }
