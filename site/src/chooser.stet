@@ -6,12 +6,19 @@ import ./caves/catalog { Level, levels }
 import ./picture/backdrop { draw_backdrop }
 import ./picture/brush { fresh_pen }
 import ./picture/stones { draw_stone }
+import ./place { Place }
 import ./session
 import ./shapes/frame { fit }
 import ./travel
+import ./wild_chooser { WildChooser }
 import ./words
 
 pub view Chooser(on.close) {
+  fn choose(place: Place) {
+    travel.go_to(place)
+    on.close()
+  }
+
   <dialog.Dialog class="chooser" aria-label="Caves" on.close={on.close()}>
     <header>
       <h2>"Choose a cave"</h2>
@@ -19,23 +26,23 @@ pub view Chooser(on.close) {
         <Icon name={icons.x}/>
       </button>
     </header>
-    <div class="caves">
-      for number, level in levels {
-        best = session.progress.record_in(level)
-        <button
-          class="plain"
-          aria-current={travel.place == :numbered(number)}
-          autofocus={travel.place == :numbered(number)}
-          on.click={
-            travel.go_to(:numbered(number))
-            on.close()
-          }
-        >
-          <canvas aria-hidden="true" on.mount={await keep_thumbnail(element, level)}></canvas>
-          <strong>"{number + 1}. {level.title}"</strong>
-          <small class.won={best is not none}>{words.standing(best, level.par)}</small>
-        </button>
-      }
+    <div class="sections">
+      <div class="caves">
+        for number, level in levels {
+          best = session.progress.record_in(level)
+          <button
+            class="plain"
+            aria-current={travel.place == :numbered(number)}
+            autofocus={travel.place == :numbered(number)}
+            on.click={choose(:numbered(number))}
+          >
+            <canvas aria-hidden="true" on.mount={await keep_thumbnail(element, level)}></canvas>
+            <strong>"{number + 1}. {level.title}"</strong>
+            <small class.won={best is not none}>{words.standing(best, level.par)}</small>
+          </button>
+        }
+      </div>
+      <WildChooser on.choose={choose(value)}/>
     </div>
   </dialog.Dialog>
 }

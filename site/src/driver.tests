@@ -50,6 +50,19 @@ pub fn choose_cave(tab: BrowserTab, number: Int) {
   tab.click(css(".caves button:nth-child({number})"))
 }
 
+// Asks for a wild cave in Caves, and doesn't wait for it.
+pub fn ask_for_wild(tab: BrowserTab, depth: Str, number: Str) {
+  tab.click("Caves")
+  tab.click(depth)
+  tab.type("Number", number)
+  tab.press_in("Number", "enter")
+}
+
+pub fn choose_wild(tab: BrowserTab, depth: Str, number: Int) {
+  ask_for_wild(tab, depth, "{number}")
+  wait(500ms)
+}
+
 // Goes to an address, and waits for any wild cave to be made.
 pub fn follow_link(tab: BrowserTab, address: Str) {
   tab.visit(address)

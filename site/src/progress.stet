@@ -1,6 +1,7 @@
 // What's kept between visits.
 import json { Json }
 import ./caves/catalog { Level }
+import ./wild/name { Depth, Name, names_at }
 
 // Caves are named by their ids. `moves` has the rains played in each, and `best` the fewest that
 // have won it.
@@ -14,13 +15,15 @@ pub Progress is Json
 
 // The fewest rains that have won a cave. No play can beat the par, so a saved number that does is
 // damage, and isn't a record.
-pub fn Progress.record_in(self, level: Level) -> Int? {
-  claim if result is some(rains) { rains >= level.par and @best.get(level.id) == rains }
-  claim if @best.get(level.id) is some(rains) and rains >= level.par { result == rains }
+pub fn Progress.record_for(self, id: Str, par: Int) -> Int? {
+  claim if result is some(rains) { rains >= par and @best.get(id) == rains }
+  claim if @best.get(id) is some(rains) and rains >= par { result == rains }
 
-  rains = try @best.get(level.id)
-  if rains < level.par { none } else { rains }
+  rains = try @best.get(id)
+  if rains < par { none } else { rains }
 }
+
+pub fn Progress.record_in(self, level: Level) -> Int? { @record_for(level.id, level.par) }
 
 pub fn Progress.record_win(edit self, level: Level, rains: Int) {
   claim @best.get(level.id) == min(rains, old @record_in(level) else rains)
@@ -37,4 +40,27 @@ pub fn Progress.record_win(edit self, level: Level, rains: Int) {
   claim identical(self, Progress { ..old self, best: @best })
 
   @best[level.id] = min(rains, @record_in(level) else rains)
+}
+
+// Whether a wild cave has been won, or has rains in it.
+pub fn Progress.has_tried(self, name: Name) -> Bool {
+  claim result == ((@best.get(name.id()) is some(best) and best >= name.par()) or (@moves.get(name.id()) is some(moves) and moves.size > 0))
+
+  @record_for(name.id(), name.par()) is not none or @moves.get(name.id())?.is_empty() == false
+}
+
+// The wild caves that Caves lists, by depth and then number.
+pub fn Progress.tried_caves(self) -> List<Name> {
+  Depth.all.flat_map(depth => names_at(depth).filter(name => @has_tried(name)))
+}
+
+// The caves that Surprise me picks from.
+pub fn Progress.surprises(self, depth: Depth) -> List<Name> {
+  claim not result.is_empty() and (every name in result { name.depth == depth })
+  claim if any name in names_at(depth) { not @has_tried(name) } {
+    every name in result { not @has_tried(name) }
+  }
+
+  untried = names_at(depth).filter(name => not @has_tried(name))
+  if untried.is_empty() { names_at(depth) } else { untried }
 }
