@@ -29,7 +29,8 @@
 .news.bats_shut_in h3, .bats.shut { color: var(--alarm) }
 
 .onward { display: flex; align-items: center; gap: 0.75rem }
-.onward button { flex: 1 }
+.onward p { margin: 0 }
+.onward button { flex: auto }
 
 .controls { display: flex; gap: 0.5rem }
 .controls button { flex: 1; min-height: 2.5rem }
@@ -91,6 +92,7 @@ dd { font: 1.5rem/1.25 var(--font-heading); font-variant-numeric: lining-nums }
 
   .news.won [role="status"] { flex: 1 1 10rem }
   .news.won h3 { margin: 0; font-size: 1.1rem }
+  .onward { flex-direction: column; align-items: stretch; gap: 0.25rem }
   .news.won button { min-height: 2.5rem }
 
   /* A control that gets the focus comes out from under the bar. */
