@@ -30,6 +30,9 @@ pub view Help(on.close) {
       <Rule name="Bats.">
         "They need open cells, joined side to side, all the way from their roost to the sky. The dotted line is the shortest such way."
       </Rule>
+      <Rule name="Wild caves.">
+        "After the twelve, or at any time from Caves, choose a depth and a number from 1 to 999. The same two make the same cave for everyone, and it can always be won. Copy link gives you its address, to send to a friend."
+      </Rule>
     </ul>
     <shortcuts.Sheet class="wide-only" commands={keys.commands}/>
   </dialog.Dialog>
