@@ -5,6 +5,7 @@ import ./help { Help }
 import ./keys { Request }
 import ./panel { Panel }
 import ./play
+import ./share { Share }
 import ./sound { Speaker, WebAudio }
 import ./stage { Stage }
 import ./travel
@@ -67,7 +68,8 @@ view Page() {
         <h2>{heading.title}</h2>
       </hgroup>
       <button on.click={@is_choosing = true}><Icon name={icons.map}/>"Caves"</button>
-      <p class="lesson">{heading.lesson}</p>
+      <p class="lesson" class.wild={travel.place is :wild(_)}>{heading.lesson}</p>
+      if travel.place is :wild(name) { <Share key={name.id()}/> }
       if travel.came_by_bad_link {
         <p class="bad-link" role="alert">"That link doesn't lead to a cave."</p>
       }

@@ -12,7 +12,7 @@ import ./name { Name }
 import ./plan { draw_plan }
 import ./puzzle { set_puzzle }
 
-pub const lesson = "The quickest way to the golden columns would shut the bats in. Find a kinder one."
+pub const lesson = "The quickest way here shuts the bats in. Find a kinder one."
 
 pub fn make(name: Name) -> Level {
   spec start = laws.untouched(result.cave)
