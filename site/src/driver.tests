@@ -1,5 +1,7 @@
 // Helpers for the page's tests.
 import test_tabs { BoundingBox, BrowserTab, TestColor, css, open_blank_tab, wait }
+import ./caves/catalog { Level }
+import ./place { find_place }
 
 // Opens the page at a low frame rate, which makes long waits cheap.
 pub fn open_page(has_touch_screen: Bool = false, address: Str = "/", browser: Str = "tab") -> BrowserTab {
@@ -61,6 +63,13 @@ pub fn ask_for_wild(tab: BrowserTab, depth: Str, number: Str) {
 pub fn choose_wild(tab: BrowserTab, depth: Str, number: Int) {
   ask_for_wild(tab, depth, "{number}")
   wait(500ms)
+}
+
+pub fn choose_level(tab: BrowserTab, level: Level) {
+  match find_place(level.id) else panic("no such cave") {
+    :numbered(number) => choose_cave(tab, number + 1)
+    :wild(name) => choose_wild(tab, name.depth.title, name.number)
+  }
 }
 
 // Goes to an address, and waits for any wild cave to be made.

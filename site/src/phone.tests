@@ -1,11 +1,13 @@
 // The page on a phone, where the cave is small and the panel is below it.
 import test_tabs { BoundingBox, BrowserTab, TestColor, css, wait }
-import ./caves/catalog { levels }
-import ./driver { choose_cave, cloud, is_in_sight, open_page, rain_on }
+import ./caves/catalog { Level, levels }
+import ./driver { choose_cave, choose_level, cloud, is_in_sight, open_page, rain_on }
 import ./rules/game { Game }
 import ./rules/solver { solve }
 import ./shapes/frame { fit }
 import ./shapes/geometry { Point, center }
+import ./wild/maker { make }
+import ./wild/name { Name }
 
 with test_tabs
 
@@ -82,8 +84,8 @@ test "a win leaves the picture where it was, with Next cave in sight and Enter l
 }
 
 // The mouth, and the three cells on each side of it.
-fn around_mouth(tab: BrowserTab, level_number: Int) -> BoundingBox {
-  (cave, picture) = (levels[level_number].cave, tab.bounding_box(css("#cave")))
+fn around_mouth(tab: BrowserTab, level: Level) -> BoundingBox {
+  (cave, picture) = (level.cave, tab.bounding_box(css("#cave")))
   framing = fit(cave, picture.width, picture.height)
   (corner, side) = (framing.to_pixels(center(cave.mouth).moved(-3.5, -3.5)), 7.0 * framing.scale)
   BoundingBox { x: picture.x + corner.x, y: picture.y + corner.y, width: side, height: side }
@@ -93,12 +95,12 @@ test "in any window, however it's scrolled, a win moves nothing and is in sight,
   set_time_limit(300s)
 
   // The Squeeze has the longest lesson, and the Cathedral has the longest news.
-  number = each(0, 5, 11)
-  winning = solve(Game(levels[number].cave)) else panic("it can't be won")
+  level = each(levels[0], levels[5], levels[11], make(Name(:abyss, 999)))
+  winning = solve(Game(level.cave)) else panic("it can't be won")
   last = winning.size - 1
   tab = open_page()
   tab.set_reduced_motion(true)
-  choose_cave(tab, number + 1)
+  choose_level(tab, level)
   for crack in winning[..last] { tab.press("{crack + 1}") }
   windows = [(320, 568), (360, 640), (568, 320), (740, 360), (844, 390), (1000, 460), (1280, 720)]
   for (width, height) in windows {
@@ -112,7 +114,7 @@ test "in any window, however it's scrolled, a win moves nothing and is in sight,
       expect tab.bounding_boxes(css("h1, #cave")) == before
       expect tab.has_text(css(".news"), "The stones have met")
       expect is_in_sight(tab, css(".news"), width, height)
-      expect not tab.bounding_box(css(".news")).overlaps(around_mouth(tab, number))
+      expect not tab.bounding_box(css(".news")).overlaps(around_mouth(tab, level))
       expect tab.is_focused("Next cave")
       tab.press("u")
     }

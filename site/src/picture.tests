@@ -1,6 +1,7 @@
 // The picture of every cave, read back from its pixels and compared with the plain model.
 import test_tabs { wait }
 import ./caves/catalog { levels }
+import ./caves/choices { each_level }
 import ./caves/model { Model, play_model }
 import ./driver { cloud }
 import ./rules/bats
@@ -50,9 +51,9 @@ fn expect_way(sight: Sight, way: [Cell], earlier: [Cell]) {
 
 test "in every cave, the stones, their tags and the bats' way follow a whole winning game" {
   set_time_limit(300s)
-  number = each(0..levels.size)
-  sight = Sight(number)
-  var game = Game(levels[number].cave), model = Model(levels[number].id), earlier = List<Cell>()
+  level = each_level(1)
+  sight = Sight(level)
+  var game = Game(level.cave), model = Model(level.id), earlier = List<Cell>()
   moves = solve(game) else panic("it can't be won")
   for played in 0..=moves.size {
     way = game.passage() else panic("the bats are shut in")
@@ -85,10 +86,10 @@ fn find_burial(start: Game) -> Game {
 
 test "in every cave, when the bats are shut in, their way goes and just their cells turn red" {
   set_time_limit(300s)
-  number = each(0..levels.size)
-  start = Game(levels[number].cave)
+  level = each_level(1)
+  start = Game(level.cave)
   game = find_burial(start)
-  sight = Sight(number)
+  sight = Sight(level)
   sight.rain(game.moves)
   reached = bats.steps_from(game.cave.roost, game.open_cells())
 
@@ -108,9 +109,8 @@ fn drained_by_last(id: Str, moves: [Int]) -> Int {
 
 test "in every cave, the drains are drawn down to the river, and a forecast numbers what they take" {
   set_time_limit(300s)
-  number = each(0..levels.size)
-  level = levels[number]
-  sight = Sight(number)
+  level = each_level(1)
+  sight = Sight(level)
 
   // Just before the winning rain, there are many columns and much drains.
   winning = solve(Game(level.cave)) else panic("it can't be won")
@@ -135,7 +135,7 @@ test "in every cave, the drains are drawn down to the river, and a forecast numb
 
 test "each unit that drains is seen as a grain in the river, even when a column has turned it" {
   set_time_limit(300s)
-  (level, sight) = (levels[3], Sight(3))
+  (level, sight) = (levels[3], Sight(levels[3]))
   sight.rain([0])
   sight.tab.set_reduced_motion(false)
   wait(500ms)

@@ -1,8 +1,8 @@
 // Reads any cave back from its pixels.
 import test_tabs { BrowserTab, TestColor, css, wait }
-import ./caves/catalog { levels }
+import ./caves/catalog { Level, levels }
 import ./caves/model { Model }
-import ./driver { choose_cave, open_page }
+import ./driver { choose_level, open_page }
 import ./rules/cave { Cell }
 import ./shapes/geometry { Point, center }
 
@@ -12,26 +12,29 @@ const cell_pixels = 20.0
 pub type Sight { pub readonly tab: BrowserTab, left: F64 = 0.0, digits: List<List<F64>> = [] }
 
 // Opens a cave with nothing moving in it, so that a rain is over at once.
-pub fn Sight.new(number: Int) -> Sight {
+pub fn Sight.new(level: Level) -> Sight {
   var sight = Sight { tab: open_page() }
   sight.tab.set_reduced_motion(true)
 
   // The last cave's five cracks are numbered in order, which shows what each digit looks like.
-  sight.enter(levels.size - 1)
+  sight.enter(levels[levels.size - 1])
   numbered = Model(levels[levels.size - 1].id)
   sight.digits = "12345".bytes.map(digit => {
     sight.ink(Point(F64(numbered.find(digit).0) + 0.5, -0.85), 0.8)
   })
 
-  sight.enter(number)
+  sight.enter(level)
   sight
 }
 
 // A cave has 6.5 rows of sky above it and 2.6 of river below. Small digits need the finer pixels.
-fn Sight.enter(edit self, number: Int) {
-  rows = Model(levels[number].id).rows
+fn Sight.enter(edit self, level: Level) {
+  rows = Model(level.id).rows
   @tab.resize(1280, rows.size * 20 + 182, pixel_ratio: 2.0)
-  choose_cave(@tab, number + 1)
+  choose_level(@tab, level)
+
+  // The mouse may have been left over a cloud, which would show its forecast.
+  @tab.hover(css("h1"))
   wait(500ms)
   @left = (@tab.bounding_box(css("#cave")).width - F64(rows[0].size) * cell_pixels) / 2.0
 }

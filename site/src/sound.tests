@@ -1,6 +1,6 @@
 import test_tabs { wait }
-import ./caves/catalog { levels }
-import ./driver { choose_cave, cloud, open_page, rain_on }
+import ./caves/choices { each_level }
+import ./driver { choose_level, cloud, open_page, rain_on }
 import ./rules/samples { sample }
 import ./rules/solver { solve }
 
@@ -56,12 +56,12 @@ fn notes_struck(from: Int, to: Int) -> List<Note> {
 test "in every cave, a chord has the falling rain's notes, and no more power than one of them"
     with test_tabs, Speaker = Listener {} {
   set_time_limit(300s)
-  number = each(0..levels.size)
+  level = each_level(1)
   tab = open_page()
   tab.set_frame_rate(1)
   tab.resize(400, 500)
-  choose_cave(tab, number + 1)
-  for crack in solve(Game(levels[number].cave)) else panic("it can't be won") {
+  choose_level(tab, level)
+  for crack in solve(Game(level.cave)) else panic("it can't be won") {
     start = Speaker.strike.calls.size
     tab.set_reduced_motion(false)
     wait(1s)

@@ -1,8 +1,8 @@
 // The warning in the picture, for a forecast that would shut the bats in.
 import test_tabs { BoundingBox, BrowserTab, css, wait }
-import ./caves/catalog { levels }
+import ./caves/choices { each_level }
 import ./caves/model { Model }
-import ./driver { choose_cave, cloud, is_inside, open_page, warning_in_picture }
+import ./driver { choose_level, cloud, is_inside, open_page, warning_in_picture }
 import ./rules/cave { Cave }
 import ./shapes/frame { fit }
 import ./shapes/geometry { Point }
@@ -20,10 +20,11 @@ fn deadly_cracks(model: Model) -> List<Int> {
 
 // For each crack that can ever shut the bats in, a game where it would and which others would too.
 fn brinks(id: Str) -> List<(List<Int>, List<Int>)> {
-  var queue = Deque<(List<Int>, Model)>(), seen = Set.of([Model(id).rows])
+  start = Model(id)
+  var queue = Deque<(List<Int>, Model)>(), seen = Set.of([start.rows])
   var found = List<(List<Int>, List<Int>)>(), covered = Set<Int>()
-  queue.push_back(([], Model(id)))
-  while covered.size < Model(id).crack_count() and queue.pop_front() is some((moves, model)) {
+  queue.push_back(([], start))
+  while covered.size < start.crack_count() and queue.pop_front() is some((moves, model)) {
     if model.outcome() != :growing { continue }
     deadly = deadly_cracks(model)
     if deadly.any(crack => not covered.has(crack)) { found.push((moves, deadly)) }
@@ -52,10 +53,9 @@ fn expect_well_placed(tab: BrowserTab, cave: Cave, crack: Int) {
 
 test "in every cave, just the deadly clouds warn, close by and clear of all grains and numbers" {
   set_time_limit(300s)
-  number = each(0..levels.size)
-  (level, tab) = (levels[number], open_page())
+  (level, tab) = (each_level(1), open_page())
   tab.set_reduced_motion(true)
-  choose_cave(tab, number + 1)
+  choose_level(tab, level)
 
   // A resize mustn't slide a cloud out from under the mouse, which would end its forecast.
   tab.hover(css("h1"))
