@@ -4,7 +4,11 @@ import ./caves/catalog { Level }
 import ./place { find_place }
 
 // Opens the page at a low frame rate, which makes long waits cheap.
-pub fn open_page(has_touch_screen: Bool = false, address: Str = "/", browser: Str = "tab") -> BrowserTab {
+pub fn open_page(
+  has_touch_screen: Bool = false,
+  address: Str = "/",
+  browser: Str = "tab",
+) -> BrowserTab {
   tab = open_blank_tab(browser: browser)
   if has_touch_screen { tab.add_touch_screen() }
   tab.set_frame_rate(4)

@@ -69,7 +69,9 @@ view Onward() {
       won = levels.count(level => session.progress.record_in(level) is not none)
       <p class="gold">"You've won {won} of {levels.size}."</p>
     }
-    <button class="primary" autofocus on.click={travel.go_to(travel.place.next())}>"Next cave"</button>
+    <button class="primary" autofocus on.click={travel.go_to(travel.place.next())}>
+      "Next cave"
+    </button>
   </div>
 }
 

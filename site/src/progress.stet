@@ -44,14 +44,18 @@ pub fn Progress.record_win(edit self, level: Level, rains: Int) {
 
 // Whether a wild cave has been won, or has rains in it.
 pub fn Progress.has_tried(self, name: Name) -> Bool {
-  claim result == ((@best.get(name.id()) is some(best) and best >= name.par()) or (@moves.get(name.id()) is some(moves) and moves.size > 0))
+  claim result
+    == ((@best.get(name.id()) is some(best) and best >= name.par())
+      or (@moves.get(name.id()) is some(moves) and moves.size > 0))
 
   @record_for(name.id(), name.par()) is not none or @moves.get(name.id())?.is_empty() == false
 }
 
 // The wild caves that Caves lists, by depth and then number.
 pub fn Progress.tried_caves(self) -> List<Name> {
-  Depth.all.flat_map(depth => names_at(depth).filter(name => @has_tried(name)))
+  claim every name: Name { result.has(name) == @has_tried(name) }
+
+  (names_at(:shallow) + names_at(:deep) + names_at(:abyss)).filter(name => @has_tried(name))
 }
 
 // The caves that Surprise me picks from.

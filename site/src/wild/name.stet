@@ -41,8 +41,11 @@ pub fn Name.next(self) -> Name {
 pub fn names_at(depth: Depth) -> List<Name> {
   claim result.size == 999
   claim every at, name in result { name.depth == depth and name.number == at + 1 }
+  claim every name: Name { result.has(name) == (name.depth == depth) }
 
-  List.filled_by(last_number, at => Name(depth, at + 1))
+  names = List.filled_by(last_number, at => Name(depth, at + 1))
+  prove every name: Name { name.depth != depth or names[name.number - 1] == name }
+  names
 }
 
 // Reads a number that someone has typed.
