@@ -1,0 +1,88 @@
+#!/usr/bin/env python3
+"""Times wild caves in the built page, with a real worker and a real clock, which page tests don't
+have. It also tries a browser that refuses the clipboard, and one that can't load the worker."""
+import sys
+import time
+
+sys.dont_write_bytecode = True
+from chromium import run_check
+
+# Of all the wild caves, this took the longest to make. Of 7,500 random games in the Abyss, this one
+# took the longest to give a hint in.
+SLOWEST_TO_MAKE = 87
+SLOWEST_HINT, SLOWEST_RAINS = 637, "5153223"
+
+HELPERS = """
+  const button = text => [...document.querySelectorAll("button")].find(it => it.innerText.includes(text));
+  const says = text => document.body.innerText.includes(text);
+  const isOpen = title => says(title) && !!document.querySelector(".cloud");
+"""
+
+
+def run(chromium, script):
+    return chromium.run(f"{{ {HELPERS} {script} }}")
+
+
+def wait_for(chromium, condition, what, limit=20, script=""):
+    """Runs the script, and waits for the condition to hold within `limit` seconds of its start."""
+    start = time.monotonic()
+    run(chromium, script)
+    assert chromium.becomes_true(f"{{ {HELPERS} {condition} }}"), f"{what} didn't happen"
+    seconds = time.monotonic() - start
+    print(f"{what}: {seconds:.2f} s")
+    assert seconds < limit, f"{what} took too long"
+
+
+def ask_for_abyss(chromium, number):
+    wait_for(chromium, 'says("Surprise me")', "Caves", script='button("Caves").click()')
+    run(chromium, f"""
+      document.querySelector(".segmented :last-child").click();
+      const field = document.querySelector("dialog input");
+      field.value = {number};
+      field.dispatchEvent(new Event("input", {{ bubbles: true }}));
+      field.form.requestSubmit();""")
+
+
+def check(chromium):
+    wait_for(chromium, 'isOpen("First Drip")', "the first cave")
+    wait_for(chromium, f'isOpen("Abyss {SLOWEST_TO_MAKE}")', "the slowest link", 3,
+             f'location = "/?wild=abyss-{SLOWEST_TO_MAKE}"')
+    wait_for(chromium, f'says(location.href) && !says("Link copied")', "showing the link", script="""
+      navigator.clipboard.writeText = navigator.clipboard.write = () => Promise.reject(new Error());
+      document.execCommand = () => false;
+      button("Copy link").click();""")
+
+    ask_for_abyss(chromium, SLOWEST_HINT)
+    wait_for(chromium, f'isOpen("Abyss {SLOWEST_HINT}")', "another cave", 3)
+    wait_for(chromium, 'says("Try crack")', "its first hint", 1, 'button("Hint").click()')
+    for crack in SLOWEST_RAINS:
+        run(chromium, f'document.querySelectorAll(".cloud")[{crack} - 1].click()')
+    wait_for(chromium, 'says("be won from here")', "the slowest hint", 1, 'button("Hint").click()')
+
+    # The page can only say this if it isn't busy making the cave.
+    ask_for_abyss(chromium, SLOWEST_TO_MAKE)
+    assert run(chromium, 'says("Making Abyss")'), "the page didn't say that it was making a cave"
+    wait_for(chromium, 'says("Surprise me")', "Caves meanwhile", script='button("Caves").click()')
+    run(chromium, 'button("First Drip").click()')
+    time.sleep(3)
+    assert run(chromium, 'isOpen("First Drip") && location.search == ""'), "the later choice lost"
+
+    run(chromium, """
+      const moves = {};
+      for (const depth of ["shallow", "deep", "abyss"]) {
+        for (let number = 1; number <= 999; number++) moves[`${depth}-${number}`] = [0, 1, 2];
+      }
+      localStorage.progress = JSON.stringify({ current: "ladder", moves });
+      location.reload();""")
+    wait_for(chromium, 'isOpen("The Ladder")', "a reload with every cave played")
+    wait_for(chromium, 'document.querySelectorAll(".wild li").length == 2997 && says("Surprise me")',
+             "Caves with every cave played", 2, 'button("Caves").click()')
+
+    chromium.call("Network.enable", chromium.tab)
+    chromium.call("Network.setCacheDisabled", chromium.tab, cacheDisabled=True)
+    chromium.call("Network.setBlockedURLs", chromium.tab, urls=["*"])
+    wait_for(chromium, 'isOpen("Deep 42") && says("3,000")', "a cave while offline",
+             script='button("Deep 42\\n").click()')
+
+
+run_check(check)
