@@ -1,15 +1,17 @@
 # When the Stones Meet
 
-A slow puzzle of rain, stone and bats, in twelve caves. Press a cloud to send a thousand years of rain down its crack. Make a column of every golden spike and its mound, and leave the bats a way out.
+A slow puzzle of rain, stone and bats, in twelve caves and 2,997 wild ones. Press a cloud to send a thousand years of rain down its crack. Make a column of every golden spike and its mound, and leave the bats a way out.
 
 Point at a cloud, or tab to it, to see what its rain would do. With a finger, tap once to look and again to rain. Undo is unlimited, Hint gives the next rain or says how far to go back, and a win in the fewest possible rains earns a star. The keys are 1 to 5, U, R, H, C and ?. Progress is kept in the browser.
 
-It's written in Stet and drawn on a 2D canvas. Stet's pages are experimental, and this one has been tried only in Chromium. You need Node 22.15 or later, and Chromium for the tests. The script in test/ needs Python too.
+It's written in Stet and drawn on a 2D canvas. Stet's pages are experimental, and this one has been tried only in Chromium. You need Node 22.15 or later, and Chromium for the tests. The scripts in test/ need Python too.
 
     stet run --watch    # serves the page, and prints its address
     stet prove          # proves the claims
-    stet test           # runs the tests, and with --scripts that script
+    stet test           # runs the tests, and with --scripts those scripts
     stet release        # writes the site to site/dist
+
+slow/every_wild_cave.sh checks every wild cave, in a few minutes. Run it after changing how caves are made or drawn.
 
 ## The rules
 
@@ -54,11 +56,13 @@ The page makes a wild cave from a depth and a number from 1 to 999, as in "Deep 
 - If any part of the saved text can't be read, every cave starts afresh, and that text is kept under "progress.unread".
 - If a save fails and another tab then saves, the first tab says that it couldn't save, and what it plays is lost at a reload.
 - A frozen tab sees only what's saved when it wakes. So its offer to undo a Restart outlasts rains that another tab played and then took back.
+- A browser has no lock on its storage. If two tabs save within a few milliseconds, even just to enter a cave, one save may be lost.
+- If the page can't load its worker, as when it has gone offline, it makes a wild cave itself and doesn't respond meanwhile.
 - In the Squeeze, the rim of one twin's mound covers a speck of the other's drain.
 
 ## What's proved
 
-These hold for any cave and any rains, for calls that return. site/src/rules/laws.stet states the rules that the claims refer to. No proof covers reading a cave from its map, or what's painted.
+These hold for any cave, wild or not, and any rains, for calls that return. site/src/rules/laws.stet states the rules that the claims refer to. No proof covers reading a cave from its map, or what's painted.
 
 **Water and stone**
 
@@ -81,21 +85,36 @@ These hold for any cave and any rains, for calls that return. site/src/rules/law
 - The page's game is always just what its list of rains makes of the untouched cave, and none of them fell after a win or after the bats were shut in.
 - A rain is refused only when the game has ended. Undo takes back just the last rain, even one that's falling, and Restart takes back all. Which button or key calls each is only tested.
 - Undo straight after a Restart that dropped rains, even one that was pressed twice, gives back just the game that was there. If any rains that can be played have been saved in that cave since, it leaves all that's saved as it is. A new rain ends the offer, and a cave that's taken up from what was saved has none. That the page takes it up again when another tab plays is only tested.
+- Entering a cave changes nothing that's saved but which cave is the latest, and gives the game of its saved rains. That links, Caves and Next cave all enter this way is only tested.
 - Saving a cave keeps all its rains, and taking it up from what was saved gives the same game. Saved rains that can be read are played up to the first that can't be played. The trip through JSON and the browser's storage is only tested, and so is which cave a reload opens.
 - Only rains that win set a record, which is the better of the old and new results. No other cave's rains or record change. A save replaces its own cave's rains, so that it keeps those of another tab is only tested. A saved record that beats the par is damage, so it's ignored until a real win replaces it.
 
+**Wild caves**
+
+- A wild cave starts with the bats' way open, can be won in its par, and can't be won sooner. This is checked on every call: the proved solver plays each cave before it's given out, and the search goes on if it disagrees. That the search ends is only tested, for every name.
+- The par is in its depth's range.
+- Caves lists a wild cave exactly when it has a record or rains. The list's order is only tested.
+- Surprise me always has caves to pick from, all of the chosen depth, and none that's been tried while an untried one is left.
+
 ## What's only tested
 
-- That each cave can be won, and that its par is the fewest rains. A star and "It can't be done sooner" rest on that. Two searches check all twelve: the proved solver, and one that plays a second, plain version of the rules.
-- That the game agrees with that plain version in every position that a player can reach, in all twelve caves. This checks reading the maps, and that the bats' passage is a shortest one.
+In this list, "every cave" is the twelve and at least the first wild cave of each depth. The slow script checks the walls, channels and numbers of all the wild caves.
+
+- That each of the twelve can be won, and that its par is the fewest rains. Their stars and "It can't be done sooner" rest on that. Two searches check all twelve: the proved solver, and one that plays a second, plain version of the rules.
+- That the game agrees with that plain version in every position that a player can reach, in all twelve caves and the first four of each depth. This checks reading the maps, and that the bats' passage is a shortest one.
 - That the page's game is the replay of its saved rains, whichever tab saved them. Only session.stet can change the game, and its claim is tested after each event of every page test. In two caves, the figures and the storage are compared with the plain version after each step of random play, in one tab and in two.
+- That a name always gives the same wild cave. Making one uses only whole numbers, and no clock or storage. A test compares all 2,997 with recorded digests, and the slow script does so in JavaScript too.
+- That a wild cave has its depth's tiers, cracks and golden spikes, that the bats matter, and that no crack wins alone. That its channels don't cross or run under another spike's tag, and that its tags are clear. The gate tries each depth's first fifty, and the slow script tries them all.
+- That each depth's first fifty differ, and that random presses win at most one game in five there.
+- Links, the address, the wait for a cave, and Copy link.
+- That the slowest wild cave opens within three seconds, and that the slowest hint that was found comes within one. On a desktop they took 1.1 and 0.3 seconds. No phone has been timed.
 - Every cave's walls, where each channel starts and ends, and that a fork's odd unit is drawn going left.
 - That no forecast's number is under a tag or another number, for every rain in every cave, at eight sizes of label.
 - The picture of every cave, by reading pixels: the stones, their tags and the bats' way through one winning game, the red cells after one lost game, and the drains and their forecast numbers in one position. The clouds, the forecast's stones and a falling rain are read only in the first cave, and grains in the river only in the fourth.
 - The page: its words and keys, interrupted rains, and damaged or full storage.
 - That looking at a forecast never changes the game, and which cloud a tap rains from, in random mixes of taps, clicks and keys.
 - Where the warning about the bats goes, for every crack that can give one, in every cave and four windows.
-- That a win moves nothing and is in sight, in three caves and seven windows, at the top of the page, partway down and at its foot.
+- That a win moves nothing and is in sight, in four caves and seven windows, at the top of the page, partway down and at its foot.
 - That a cave is in sight when it's entered in a small window, and that every canvas is painted again after the browser resets its graphics.
 - Which notes a rain plays, that a chord has the same ones through a winning game of every cave, and how loud it is. The tests listen before the browser's audio, and nobody has checked it by ear.
 
@@ -107,9 +126,10 @@ Indexes, sums and crack numbers that the compiler can't prove safe are checked a
 |-|-|
 | rules/ | The cave, the water, the bats, the game and the solver, with no vars or views |
 | caves/ | A text map for each cave, in the format that rules/survey.stet describes |
+| wild/ | Making a wild cave: a plan, its chambers, and a search for a good puzzle there. Links and saved rains rely on this never giving other caves |
 | shapes/ | Where walls, channels and numbers go in the picture |
 | picture/ | The painting |
-| attempt.stet, progress.stet | The rules of playing and saving, with no vars or views |
-| session.stet, play.stet | The page's state. The views are beside them |
+| attempt.stet, progress.stet, place.stet | The rules of playing, saving and going on, with no vars or views |
+| session.stet, play.stet, travel.stet | The page's state. The views are beside them |
 
-The page uses Stet's look, icons, dialog and shortcuts. It leaves out extra/undo, because the saved list of rains is already a history, and one that outlasts a reload. It leaves out toasts and tooltips too, since a hint or a forecast should stay in view without covering the cave, and a Restart's offer or a win shouldn't time out. The warning over a cloud isn't a widgets/floating panel, which would flip onto the numbers where the sky is low.
+The page uses Stet's look, icons, dialog and shortcuts. It leaves out extra/undo, because the saved list of rains is already a history, and one that outlasts a reload. It leaves out toasts and tooltips too, since a hint or a forecast should stay in view without covering the cave, and a Restart's offer, a win or a link that has to be copied by hand shouldn't time out. The wild list is a list of buttons in one fixed order, so it isn't an extra/data_table, and the depths aren't tabs, since they share one list. The warning over a cloud isn't a widgets/floating panel, which would flip onto the numbers where the sky is low.

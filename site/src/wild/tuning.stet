@@ -3,8 +3,8 @@
 import ../rules/cave { Cave, Crack, Junction }
 import ./dice { Dice }
 
-// No stone needs more drips than this.
-pub const most_drips = 3
+// futures.stet counts each stone's drips in two bits.
+const most_drips = 3
 
 // Draws each cloud's grains, each stone's head start, and which of its channels is the dashed one.
 pub fn tune(edit cracks: List<Crack>, edit junctions: List<Junction>, edit dice: Dice) {
