@@ -23,7 +23,12 @@ pub fn Progress.record_for(self, id: Str, par: Int) -> Int? {
   if rains < par { none } else { rains }
 }
 
-pub fn Progress.record_in(self, level: Level) -> Int? { @record_for(level.id, level.par) }
+pub fn Progress.record_in(self, level: Level) -> Int? {
+  claim if result is some(rains) { rains >= level.par and @best.get(level.id) == rains }
+  claim if @best.get(level.id) is some(rains) and rains >= level.par { result == rains }
+
+  @record_for(level.id, level.par)
+}
 
 pub fn Progress.record_win(edit self, level: Level, rains: Int) {
   claim @best.get(level.id) == min(rains, old @record_in(level) else rains)
