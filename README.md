@@ -47,9 +47,18 @@ The page makes a wild cave from a depth and a number from 1 to 999, as in "Deep 
 - **Caves has a wild section.** Choose a depth, and type a number or press Surprise me. That picks a cave that you've neither won nor have rains in, or any if none is left. The others are listed there, by depth and then number. A number is digits alone, and spaces around it or zeros before it don't matter.
 - **Next cave** leads from The Cathedral to Shallow 1, and from a wild cave to its depth's next number, or from 999 to 1. Wild caves don't count toward the twelve.
 - **While a cave is being made,** the page says so in place of the picture, and no key plays the cave that was left. Caves and How to play still work, and the latest choice wins.
-- **The address names the wild cave,** as in `?wild=deep-42`, from the moment that it's asked for. In the twelve it names none. Changing caves adds no step for Back. Copy link copies the address, or shows it if the browser refuses.
-- **A link opens its cave with the visitor's own rains.** The plain address opens the cave that was last entered or played, in any tab. So does a link that isn't spelled just as the page would spell it, and the page says so until another cave is chosen.
-- **Entering any cave changes no rains and no record.** It saves only which cave that was.
+- **The address names the wild cave,** as in `?wild=deep-42`, from the moment that it's asked for. In the twelve it names none. Changing caves adds no step for Back. Copy link copies the cave's link with no rains, or shows it if the browser refuses.
+- **A plain link opens its cave with the visitor's own rains.** The plain address opens the cave that was last entered or played, in any tab. So does a link that isn't spelled just as the page would spell it, and the page says so until another cave is chosen.
+- **Entering any cave changes no rains and no record,** even by a link that has rains. It saves only which cave that was.
+
+## Sending a game
+
+- **Copy game copies a wild cave's link with your rains,** as in `?wild=deep-42&rains=112`, or shows it if the browser refuses. Each digit is a crack's number. A falling rain counts, and those taken back don't. It's disabled while there are no rains or the cave is being made, and what it said goes when the rains change.
+- **That link shows the game at once and in silence.** The page says "This game came by a link." in place of the cave's lesson, until the next rain, Undo or Restart, or until a cave is chosen.
+- **Looking at a link's game costs nothing.** The visitor's own rains stay saved, and the plain link or Caves opens them. A link's win sets no record. The address keeps the rains, so a reload shows them again.
+- **A rain, Undo or Restart makes the game the visitor's own.** It's saved in place of their rains in that cave, and the page warns of that beforehand if they have others. The rains leave the address, so a reload keeps what they did. From then on a win counts as any does, even one that Undo brings back after a Restart.
+- **Other tabs don't see a link's game until it's played on.** If one of them changes that cave's rains first, its game takes the link's place.
+- **If a link's rains can't all be played, none is.** The cave opens as by its plain link, and the page says "That link's rains can't be played." in the same place and for as long. An empty `rains=` is the plain link, and rains are ignored in a link that names no cave.
 
 ## Limits
 
