@@ -53,7 +53,7 @@ The page makes a wild cave from a depth and a number from 1 to 999, as in "Deep 
 
 ## Sending a game
 
-- **Copy game copies a wild cave's link with your rains,** as in `?wild=deep-42&rains=112`, or shows it if the browser refuses. Each digit is a crack's number. A falling rain counts, and those taken back don't. It's disabled while there are no rains or the cave is being made, and what it said goes when the rains change.
+- **Copy game copies a wild cave's link with your rains,** as in `?wild=deep-42&rains=112`, or shows it if the browser refuses. Each digit is a crack's number. A falling rain counts, and those taken back don't. It's disabled while there are no rains or the cave is being made, and what it said shows only while the rains are those that it copied.
 - **That link shows the game at once and in silence.** The page says "This game came by a link." in place of the cave's lesson, until the next rain, Undo or Restart, or until a cave is chosen.
 - **Looking at a link's game costs nothing.** The visitor's own rains stay saved, and the plain link or Caves opens them. A link's win sets no record. The address keeps the rains, so a reload shows them again.
 - **A rain, Undo or Restart makes the game the visitor's own.** It's saved in place of their rains in that cave, and the page warns of that beforehand if they have others. The rains leave the address, so a reload keeps what they did. From then on a win counts as any does, even one that Undo brings back after a Restart.

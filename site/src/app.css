@@ -19,7 +19,7 @@ h1 { margin: 0; color: var(--gold); font-size: 1.4rem; font-style: italic; font-
 h2 { font-size: 1.7rem; font-weight: 400; line-height: 1.1 }
 hgroup p { font-size: 0.72rem; letter-spacing: 0.12em; text-transform: uppercase }
 .lesson { grid-column: 1 / -1; min-height: 4lh; color: #cfd0dc }
-.lesson.wild { grid-column: 1 }
+.lesson.wild { min-height: 2lh; margin: 0 }
 .bad-link { grid-column: 1 / -1; color: var(--alarm) }
 
 .waiting {
@@ -32,8 +32,16 @@ hgroup p { font-size: 0.72rem; letter-spacing: 0.12em; text-transform: uppercase
 }
 
 @media (max-width: 52rem) {
-  main { grid-template: "head" auto "stage" min(112vw, 70dvh) "panel" 1fr / minmax(0, 1fr) }
+  main {
+    --picture: min(112vw, 70dvh);
+    grid-template: "head" auto "stage" var(--picture) "panel" 1fr / minmax(0, 1fr);
+  }
+
   header { gap: 0.4rem; padding-top: 0.6rem }
+
+  /* A wild cave has a row of buttons too. Its picture gives a little, to stay clear of a win's bar. */
+  main:has(.lesson.wild) { --picture: min(112vw, 70dvh, max(23rem, 100dvh - 17rem)) }
+  header:has(.lesson.wild) { padding-bottom: 0.4rem }
   h2 { font-size: 1.5rem }
   .lesson { min-height: 0; font-size: 0.875rem }
 }

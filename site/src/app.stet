@@ -69,7 +69,7 @@ view Page() {
       </hgroup>
       <button on.click={@is_choosing = true}><Icon name={icons.map}/>"Caves"</button>
       <p class="lesson" class.wild={travel.place is :wild(_)}>{heading.lesson}</p>
-      if travel.place is :wild(name) { <Share key={name.id()}/> }
+      if travel.place is :wild(name) { <Share key={name.id()} name={name}/> }
       if travel.came_by_bad_link {
         <p class="bad-link" role="alert">"That link doesn't lead to a cave."</p>
       }

@@ -82,6 +82,14 @@ pub fn follow_link(tab: BrowserTab, address: Str) {
   wait(500ms)
 }
 
+// Presses Copy link or Copy game, and gives what it copied, from the path on.
+pub fn copy_by(tab: BrowserTab, button: Str) -> Text {
+  tab.click(button)
+  link = tab.copied() else panic("nothing was copied")
+  expect link.starts_with("http")
+  "/?{link.cut_text("/?").1 else panic("the link has no query")}"
+}
+
 pub fn heading(tab: BrowserTab) -> Text { tab.texts(css("hgroup p, hgroup h2")).join(" | ") }
 
 pub fn years(tab: BrowserTab) -> Text { tab.texts(css(".goals dd"))[2] }

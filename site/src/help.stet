@@ -33,6 +33,9 @@ pub view Help(on.close) {
       <Rule name="Wild caves.">
         "After the twelve, or at any time from Caves, choose a depth and a number from 1 to 999. The same two make the same cave for everyone, and it can always be won. Copy link gives you its address, to send to a friend."
       </Rule>
+      <Rule name="Sending a game.">
+        "In a wild cave, Copy game gives you a link with your rains in it. Your friend sees the cave as you left it, and can play on from there."
+      </Rule>
     </ul>
     <shortcuts.Sheet class="wide-only" commands={keys.commands}/>
   </dialog.Dialog>

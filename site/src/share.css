@@ -1,5 +1,5 @@
-.share { display: grid; align-self: start; gap: 0.1rem; text-align: center }
-small { min-height: 1lh; color: var(--gold) }
+.share { grid-column: 1 / -1; display: flex; align-items: center; gap: 0.4rem }
+small { color: var(--gold); line-height: 1 }
 .by-hand { grid-column: 1 / -1; font-size: 0.875rem }
 
 /* One press selects the whole link. */

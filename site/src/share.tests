@@ -1,6 +1,9 @@
 // A page test can't refuse the clipboard, so test/wild_caves.py tries that.
 import test_tabs { BrowserTab, css, wait }
-import ./driver { choose_wild, cloud, figures, follow_hints, heading, open_page, years }
+import ./driver {
+  choose_cave, choose_wild, cloud, copy_by, figures, follow_hints, heading, is_in_sight, news,
+  open_page, rain_on, years,
+}
 
 with test_tabs
 
@@ -38,4 +41,55 @@ test "a copied link opens the same cave for a friend, on a phone and on another 
   }
 
   expect (description(phone), figures(phone)) == (after, played)
+}
+
+test "Copy game has the rains so far, with a falling one and without those taken back" {
+  tab = open_page(address: "/?wild=deep-42")
+  expect tab.is_disabled("Copy game")
+  for key in ["1", "1", "2"] { tab.press(key) }
+  expect copy_by(tab, "Copy game") == "/?wild=deep-42&rains=112"
+  expect tab.is_visible("Game copied.") and news(tab).starts_with("A thousand years")
+  wait(6s)
+  expect tab.is_visible("Game copied.")
+  expect copy_by(tab, "Copy link") == "/?wild=deep-42"
+  expect tab.is_visible("Link copied.") and not tab.is_visible("Game copied.")
+  tab.click("Undo")
+  expect copy_by(tab, "Copy game") == "/?wild=deep-42&rains=11"
+  tab.click("Restart")
+  expect tab.is_disabled("Copy game") and not tab.is_visible("Game copied.")
+  choose_cave(tab, 1)
+  rain_on(tab, [1])
+  expect not tab.is_visible("Copy link") and not tab.is_visible("Copy game")
+}
+
+test "a won game can be copied, but not as the game of a cave that's being made" {
+  tab = open_page(address: "/?wild=shallow-7")
+  rain_on(tab, [1, 1, 1, 1, 2])
+  expect figures(tab) == "2 of 2 | Open | 5,000 | 5,000 | 11 | 9 | 2"
+  expect copy_by(tab, "Copy game") == "/?wild=shallow-7&rains=11112"
+  tab.click("Next cave")
+  expect tab.is_visible("Making Shallow 8…") and tab.is_disabled("Copy game")
+  expect copy_by(tab, "Copy link") == "/?wild=shallow-8"
+}
+
+test "on a phone, both buttons and the whole picture are in sight, even over a win's bar" {
+  tab = open_page(has_touch_screen: each(true, false), address: "/?wild=shallow-7")
+  tab.resize(360, 640)
+  picture = tab.bounding_box(css("#cave"))
+  expect is_in_sight(tab, "Undo", 360, 640)
+  for key in ["1", "1", "1", "1", "2"] { tab.press(key) }
+  wait(6s)
+  tab.click("Copy game")
+  for target in ["Copy link", "Copy game", css("small", text: "Game copied."), css("#cave")] {
+    expect is_in_sight(tab, target, 360, 640)
+  }
+
+  expect tab.bounding_box(css("#cave")) == picture
+  expect not picture.overlaps(tab.bounding_box(css(".news.won")))
+}
+
+test "How to play tells of Copy game" {
+  tab = open_page()
+  tab.click("How to play")
+  expect tab.has_text(css("dialog"), "Copy game gives you a link with your rains in it.")
 }

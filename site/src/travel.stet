@@ -2,6 +2,7 @@
 import router
 import worker
 import ./caves/catalog { levels }
+import ./link { address }
 import ./place { Place, find_place }
 import ./play
 import ./session
@@ -48,7 +49,7 @@ task keep_address {
   restart on @place
 
   if @place is :wild(name) {
-    router.replace("/?wild={name.id()}")
+    router.replace(address(name))
   } else if router.query("wild") is not none {
     router.replace("/")
   }

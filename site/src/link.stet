@@ -1,0 +1,18 @@
+// How a link spells a cave and its rains. Each rain is one digit: its crack's number, counted from
+// 1 as it is under the cloud.
+import ./wild/name { Name }
+
+pub fn write_rains(moves: [Int]) -> Text {
+  require every crack in moves { 0 <= crack < 9 }
+  claim result.size == moves.size
+  claim every at, crack in moves { Int(result[at]) == Int('1') + crack }
+
+  var digits = ""
+  for crack in moves { digits.push('1' + u8(crack)) }
+  digits
+}
+
+// With no rains, this is the cave's plain link.
+pub fn address(name: Name, rains: Str = "") -> Href {
+  if rains.is_empty() { "/?wild={name.id()}" } else { "/?wild={name.id()}&rains={rains}" }
+}
