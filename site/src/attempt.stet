@@ -1,5 +1,6 @@
 // A visit to one cave: the rains that have ended there, and any that's still falling.
 import ./caves/catalog { Level }
+import ./link { read_rains, write_rains }
 import ./progress { Progress }
 import ./rules/game { Game, replay }
 import ./rules/laws
@@ -50,6 +51,25 @@ pub fn enter(edit progress: Progress, level: Level) -> Attempt {
   entered = Attempt(progress, level)
   progress.current = level.id
   entered
+}
+
+// The game that a link's rains make. If they can't all be played, there's none.
+pub fn Attempt.from_link(level: Level, rains: Str) -> Attempt? {
+  spec moves = read_rains(rains)
+  claim (result is not none)
+    == (moves is some(all) and laws.may_play(level.cave, laws.untouched(level.cave), all))
+
+  claim if result is some(linked) {
+    identical(linked.level, level)
+      and moves == linked.game.moves
+      and linked.falling is none
+      and linked.dropped.is_empty()
+  }
+
+  wanted = try read_rains(rains)
+  game = replay(copy level.cave, wanted)
+  if game.moves.size < wanted.size { return none }
+  Attempt { level: copy level, game }
 }
 
 // The rains so far, including one that's still falling.
@@ -167,6 +187,17 @@ pub fn survives_a_reload(attempt: Attempt, take progress: Progress) -> Bool {
   (now, later) = (attempt.settled(), Attempt(progress, attempt.level).game)
   (later.moves, later.deposits, later.rained, later.drained)
     == (now.moves, now.deposits, now.rained, now.drained)
+}
+
+// A friend sees just the game that was copied, with a falling rain as ended.
+pub fn survives_a_link(attempt: Attempt) -> Bool {
+  require attempt.level.cave.cracks.size <= 9
+  claim result
+
+  linked = Attempt.from_link(attempt.level, write_rains(attempt.moves())) else return false
+  (sent, seen) = (attempt.settled(), linked.game)
+  (seen.moves, seen.deposits, seen.rained, seen.drained)
+    == (sent.moves, sent.deposits, sent.rained, sent.drained)
 }
 
 // A slip on Restart costs nothing, even if it's pressed twice.

@@ -12,6 +12,17 @@ pub fn write_rains(moves: [Int]) -> Text {
   digits
 }
 
+// Whether the cave has these cracks is for the caller to find out.
+pub fn read_rains(digits: Str) -> List<Int>? {
+  claim (result is some(_)) == (every digit in digits.bytes { '1' <= digit <= '9' })
+  claim if result is some(moves) {
+    moves.size == digits.size and (every at, crack in moves { Int(digits[at]) == Int('1') + crack })
+  }
+
+  if not digits.bytes.all(digit => digit is '1'..='9') { return none }
+  digits.bytes.map(digit => Int(digit - '1'))
+}
+
 // With no rains, this is the cave's plain link.
 pub fn address(name: Name, rains: Str = "") -> Href {
   if rains.is_empty() { "/?wild={name.id()}" } else { "/?wild={name.id()}&rains={rains}" }
