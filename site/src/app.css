@@ -19,7 +19,9 @@ h1 { margin: 0; color: var(--gold); font-size: 1.4rem; font-style: italic; font-
 h2 { font-size: 1.7rem; font-weight: 400; line-height: 1.1 }
 hgroup p { font-size: 0.72rem; letter-spacing: 0.12em; text-transform: uppercase }
 .lesson { grid-column: 1 / -1; min-height: 4lh; color: #cfd0dc }
-.lesson.wild { min-height: 2lh; margin: 0 }
+.lesson.wild { min-height: 2lh }
+.lesson p { margin: 0 }
+.linked { color: var(--gold) }
 .bad-link { grid-column: 1 / -1; color: var(--alarm) }
 
 .waiting {

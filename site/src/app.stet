@@ -5,6 +5,7 @@ import ./help { Help }
 import ./keys { Request }
 import ./panel { Panel }
 import ./play
+import ./session { Arrival }
 import ./share { Share }
 import ./sound { Speaker, WebAudio }
 import ./stage { Stage }
@@ -44,6 +45,22 @@ task show_new_cave {
   Window.scroll("html", 0, 0)
 }
 
+// News of a link takes the lesson's place, so that the clouds don't move when a rain ends it.
+view Lesson(text: Str) {
+  <div class="lesson" class.wild={travel.place is :wild(_)}>
+    match if travel.is_waiting { Arrival.plain } else { session.arrival } {
+      :plain => <p>{text}</p>
+      :refused => <p class="bad-link" role="alert">"That link's rains can't be played."</p>
+      :linked(own) => <div role="alert">
+        <p class="linked">"This game came by a link."</p>
+        if not own.is_empty() and own != play.moves {
+          <p>"Playing on replaces your own rains here."</p>
+        }
+      </div>
+    }
+  </div>
+}
+
 view Page() {
   heading = travel.place.heading()
 
@@ -68,7 +85,7 @@ view Page() {
         <h2>{heading.title}</h2>
       </hgroup>
       <button on.click={@is_choosing = true}><Icon name={icons.map}/>"Caves"</button>
-      <p class="lesson" class.wild={travel.place is :wild(_)}>{heading.lesson}</p>
+      <Lesson text={heading.lesson}/>
       if travel.place is :wild(name) { <Share key={name.id()} name={name}/> }
       if travel.came_by_bad_link {
         <p class="bad-link" role="alert">"That link doesn't lead to a cave."</p>

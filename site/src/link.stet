@@ -14,7 +14,7 @@ pub fn write_rains(moves: [Int]) -> Text {
 
 // Whether the cave has these cracks is for the caller to find out.
 pub fn read_rains(digits: Str) -> List<Int>? {
-  claim (result is some(_)) == (every digit in digits.bytes { '1' <= digit <= '9' })
+  claim (result is not none) == (every digit in digits.bytes { '1' <= digit <= '9' })
   claim if result is some(moves) {
     moves.size == digits.size and (every at, crack in moves { Int(digits[at]) == Int('1') + crack })
   }

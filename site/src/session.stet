@@ -15,12 +15,22 @@ pub var current =
 
 pub var hint: Hint? = none
 
-// The game on the page is the replay of its saved rains, whichever tab saved them.
-tested claim Attempt(@progress, @current.level).game.moves == @current.moves()
+// What became of a link's rains. A link's game isn't saved until it's played on, so the visitor's
+// `own` rains are still the saved ones.
+pub type Arrival = plain | linked(own: List<Int>) | refused
+
+pub var arrival = Arrival.plain
+
+pub live own_moves = if @arrival is :linked(own) { own } else { @current.moves() }
+
+// Unless it came by a link, the game on the page is the replay of its saved rains, whichever tab
+// saved them. If it did, those are as the visitor left them.
+tested claim Attempt(@progress, @current.level).game.moves == @own_moves
 
 fn show(next: Attempt) {
   @current = next
   @hint = none
+  @arrival = :plain
 }
 
 pub fn take_up(next: Attempt) {
@@ -40,10 +50,24 @@ pub fn undo_restart() {
   }))
 }
 
+// Shows a link's game in the cave that has just been entered. Entering a cave mustn't change its
+// rains or its record, so this saves nothing.
+pub fn show_link(rains: Str) {
+  claim never uses Storage
+
+  if Attempt.from_link(@current.level, rains) is some(linked) {
+    own = @current.moves()
+    show(linked)
+    @arrival = :linked(own)
+  } else {
+    @arrival = :refused
+  }
+}
+
 // Shows what another tab has played in this cave, so that a move here adds to it.
 fn catch_up() {
   latest = Attempt(@progress, @current.level)
-  if latest.game.moves != @current.moves() { show(latest) }
+  if latest.game.moves != @own_moves { show(latest) }
 }
 
 // A tab that's out of sight may be frozen, and miss what the others save.

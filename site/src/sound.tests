@@ -1,6 +1,6 @@
 import test_tabs { wait }
 import ./caves/choices { each_level }
-import ./driver { choose_level, cloud, open_page, rain_on }
+import ./driver { choose_level, cloud, follow_link, open_page, rain_on, years }
 import ./rules/samples { sample }
 import ./rules/solver { solve }
 
@@ -95,4 +95,14 @@ test "only a rain that's played in this tab makes a sound" with test_tabs, Speak
   tab.reload()
   wait(6s)
   expect heard() == played
+}
+
+test "a link's rains are silent, and the next one isn't" with test_tabs, Speaker = Listener {} {
+  tab = open_page()
+  tab.set_reduced_motion(each(true, false))
+  follow_link(tab, "/?wild=deep-42&rains=11112")
+  wait(6s)
+  expect years(tab) == "5,000" and heard().is_empty()
+  rain_on(tab, [4])
+  expect not heard().is_empty()
 }

@@ -14,8 +14,14 @@ pub var place = first_place()
 // This is true from a link that names no cave until another cave is chosen.
 pub var came_by_bad_link = router.query("wild") is not none and linked_name() is none
 
+// The rains of the link that opened the page, until another cave is chosen.
+var link_rains: Text = if linked_name() is none { "" } else { router.query("rains") else "" }
+
 // Until the chosen cave has been made, the session holds another, which mustn't be shown or played.
 pub live is_waiting = @place.id() != play.level.id
+
+// The address drops a link's rains once they're played on, so that a reload keeps what was played.
+live rains_in_address = if @is_waiting or session.arrival is :linked(_) { @link_rains } else { "" }
 
 fn linked_name() -> Name? { read_id(try router.query("wild")) }
 
@@ -27,6 +33,7 @@ fn first_place() -> Place {
 pub fn go_to(chosen: Place) {
   @place = chosen
   @came_by_bad_link = false
+  @link_rains = ""
   match chosen {
     :numbered(number) => play.enter(levels[number])
     :wild(_) if @is_waiting => session.finish_rain()
@@ -43,13 +50,14 @@ task make_wild_cave {
 
   // A page that has gone offline may not be able to load a worker.
   play.enter(await worker.run(() => make(name)) else make(name))
+  if not @link_rains.is_empty() { session.show_link(@link_rains) }
 }
 
 task keep_address {
-  restart on @place
+  restart on @place, @rains_in_address
 
   if @place is :wild(name) {
-    router.replace(address(name))
+    router.replace(address(name, @rains_in_address))
   } else if router.query("wild") is not none {
     router.replace("/")
   }
