@@ -1,13 +1,22 @@
 // Opening a link that has rains.
+import json
 import test_tabs { BrowserTab, css, wait }
 import ./driver {
-  cloud, copy_by, figures, follow_link, heading, is_in_sight, news, open_page, rain_on, years,
+  ask_for_wild, choose_cave, choose_wild, cloud, copy_by, figures, follow_link, heading,
+  is_in_sight, news, open_page, rain_on, years,
 }
+import ./progress { Progress }
 
 with test_tabs
 
 const came_by_link = "This game came by a link."
 const bad_rains = "That link's rains can't be played."
+
+const warned = "{came_by_link} Playing on replaces your own rains here."
+
+fn saved_by(tab: BrowserTab) -> Progress {
+  json.decode<Progress>(tab.stored(:local, "progress") else "\{}")
+}
 
 fn notices(tab: BrowserTab) -> Text { tab.texts(css("header [role=alert]")).join(" | ") }
 
@@ -110,4 +119,114 @@ test "a copied game shows the same stones and figures in a new browser" {
   friend = open_page(address: link, browser: "friend")
   expect link == "/?wild={id}&rains={cracks}" and figures(friend) == figures(tab)
   expect friend.attribute(css("#cave"), "aria-label") == tab.attribute(css("#cave"), "aria-label")
+}
+
+// The visitor has two rains and a record in Shallow 7, and a rain in the Ladder.
+fn open_with_own_game() -> BrowserTab {
+  tab = open_page()
+  tab.store(
+    :local,
+    "progress",
+    `{"current":"shallow-7","moves":{"shallow-7":[2,0],"ladder":[2]},"best":{"shallow-7":9}}`,
+  )
+  tab
+}
+
+test "looking at a link's game, even a win, changes no rains or record" {
+  set_time_limit(120s)
+  tab = open_with_own_game()
+  before = saved_by(tab)
+  follow_link(tab, "/?wild=shallow-7&rains=11112")
+  expect tab.is_visible("The stones have met") and notices(tab) == warned
+
+  // This rain is refused, since the game has ended.
+  tab.press("1")
+  tab.hide()
+  tab.show()
+  expect copy_by(tab, "Copy game") == "/?wild=shallow-7&rains=11112" and notices(tab) == warned
+  tab.click("Next cave")
+  expect notices(tab) == "" and tab.address() == "/?wild=shallow-8"
+  wait(500ms)
+  expect years(tab) == "0" and saved_by(tab) == Progress { ..before, current: "shallow-8" }
+
+  for (rains, said) in [("1", warned), ("31", came_by_link), ("14", bad_rains)] {
+    follow_link(tab, "/?wild=shallow-7&rains={rains}")
+    tab.press("h")
+    expect notices(tab) == said and saved_by(tab) == before
+  }
+}
+
+test "the plain link, the plain address and Caves all lead back to the visitor's own game" {
+  set_time_limit(120s)
+  tab = open_with_own_game()
+  for address in [some("/?wild=shallow-7"), "/", none] {
+    follow_link(tab, "/?wild=shallow-7&rains=111")
+    expect years(tab) == "3,000"
+    if address is some(plain) { follow_link(tab, plain) } else { choose_wild(tab, "Shallow", 7) }
+    expect years(tab) == "2,000" and notices(tab) == "" and tab.address() == "/?wild=shallow-7"
+  }
+}
+
+test "a rain, Undo or Restart makes a link's game the visitor's own" {
+  set_time_limit(120s)
+  tab = open_with_own_game()
+  cases: List<(Text, List<Int>, Int)> = [
+    ("2", [0, 0, 0, 0, 1], 5),
+    ("u", [0, 0, 0], 9),
+    ("r", [], 9),
+    ("ru", [0, 0, 0, 0], 9),
+  ]
+  (keys, moves, best) = cases[each(0..4)]
+  var expected = saved_by(tab)
+  expected.moves["shallow-7"] = moves
+  expected.best["shallow-7"] = best
+  follow_link(tab, "/?wild=shallow-7&rains=1111")
+  for key in keys.chars { tab.press("{key}") }
+  expect notices(tab) == "" and saved_by(tab) == expected
+  reload(tab)
+  expect years(tab) == (1000 * moves.size).with_commas() and notices(tab) == ""
+}
+
+test "a link's game outlasts another tab's play elsewhere, and gives way to its play here" {
+  set_time_limit(120s)
+  other = open_page(address: "/?wild=shallow-7")
+  rain_on(other, [3])
+  tab = open_page(address: "/?wild=shallow-7&rains=111")
+  expect (years(tab), years(other)) == ("3,000", "1,000")
+  choose_cave(other, 1)
+  rain_on(other, [1])
+  choose_wild(other, "Shallow", 7)
+  expect (years(tab), years(other)) == ("3,000", "1,000") and notices(tab) == warned
+  rain_on(other, [1])
+  expect (years(tab), years(other)) == ("2,000", "2,000")
+  expect notices(tab) == "" and tab.address() == "/?wild=shallow-7"
+
+  follow_link(tab, "/?wild=shallow-7&rains=111")
+  rain_on(tab, [1])
+  expect (years(tab), years(other)) == ("4,000", "4,000")
+}
+
+test "a link's rains wait in the address for their cave, and aren't played in a later choice" {
+  set_time_limit(120s)
+  tab = open_page()
+  tab.visit("/?wild=deep-42&rains=11")
+  expect tab.is_visible("Making Deep 42…") and tab.is_disabled("Copy game")
+  expect tab.address() == "/?wild=deep-42&rains=11"
+  ask_for_wild(tab, "Shallow", "7")
+  wait(5s)
+  expect heading(tab).ends_with("Shallow 7") and years(tab) == "0"
+  expect notices(tab) == "" and tab.address() == "/?wild=shallow-7"
+}
+
+test "on a phone, no notice of a link moves the clouds when a rain ends it" {
+  set_time_limit(120s)
+  tab = open_with_own_game()
+  tab.resize(each(320, 360), 640)
+  for rains in ["11", "14"] {
+    follow_link(tab, "/?wild=shallow-7&rains={rains}")
+    picture = tab.bounding_box(css("#cave"))
+    expect notices(tab) != ""
+    tab.press("1")
+    expect notices(tab) == "" and tab.bounding_box(css("#cave")) == picture
+  }
 }
