@@ -12,10 +12,17 @@ from chromium import run_check
 SLOWEST_TO_MAKE = 87
 SLOWEST_HINT, SLOWEST_RAINS = 637, "5153223"
 
+# Rains that grow nothing can go on for ever, but many hosts refuse a link that's much longer.
+LONGEST_RAINS = "1" * 7997 + "444"
+
 HELPERS = """
   const button = text => [...document.querySelectorAll("button")].find(it => it.innerText.includes(text));
   const says = text => document.body.innerText.includes(text);
   const isOpen = title => says(title) && !!document.querySelector(".cloud");
+  const refuseToCopy = () => {
+    navigator.clipboard.writeText = navigator.clipboard.write = () => Promise.reject(new Error());
+    document.execCommand = () => false;
+  };
 """
 
 
@@ -43,14 +50,26 @@ def ask_for_abyss(chromium, number):
       field.form.requestSubmit();""")
 
 
+def check_games(chromium):
+    wait_for(chromium, 'isOpen("Shallow 7")', "a plain link", script='location = "/?wild=shallow-7"')
+    for crack in "11112":
+        run(chromium, f'document.querySelectorAll(".cloud")[{crack} - 1].click()')
+    shows_link = 'says(location.origin + "/?wild=shallow-7&rains=11112") && !says("Game copied")'
+    wait_for(chromium, shows_link, "showing a game's link",
+             script='refuseToCopy(); button("Copy game").click()')
+    wait_for(chromium, '!says("rains=")', "dropping a link that's out of date",
+             script='button("Undo").click()')
+    wait_for(chromium, 'says("came by a link") && says("8,000,000")', "a link with 8,000 rains", 10,
+             f'location = "/?wild=abyss-999&rains={LONGEST_RAINS}"')
+
+
 def check(chromium):
     wait_for(chromium, 'isOpen("First Drip")', "the first cave")
     wait_for(chromium, f'isOpen("Abyss {SLOWEST_TO_MAKE}")', "the slowest link", 3,
              f'location = "/?wild=abyss-{SLOWEST_TO_MAKE}"')
-    wait_for(chromium, f'says(location.href) && !says("Link copied")', "showing the link", script="""
-      navigator.clipboard.writeText = navigator.clipboard.write = () => Promise.reject(new Error());
-      document.execCommand = () => false;
-      button("Copy link").click();""")
+    wait_for(chromium, f'says(location.href) && !says("Link copied")', "showing the link",
+             script='refuseToCopy(); button("Copy link").click()')
+    check_games(chromium)
 
     ask_for_abyss(chromium, SLOWEST_HINT)
     wait_for(chromium, f'isOpen("Abyss {SLOWEST_HINT}")', "another cave", 3)
