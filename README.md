@@ -30,7 +30,7 @@ slow/every_wild_cave.sh checks every wild cave, in a few minutes. Run it after c
 - **A forecast that would shut the bats in says so** in the news, and over its cloud, clear of all grains and numbers.
 - **A win never scrolls the page.** In a small window its news and Next cave are a bar along the foot, clear of the cave's mouth, and what's under the bar can be scrolled out. Enter goes on to the next cave.
 - **With reduced motion a rain is over at once,** and its notes sound as one chord, with the power of a single note. Undo, a reload and another tab's rains are silent.
-- **Tabs in one cave share one game.** Each shows what the others play.
+- **Tabs in one cave share one game.** Each shows what the others play. A link's game joins in once it's played on.
 - **A saved record below the par is ignored,** until a real win replaces it.
 
 ## Wild caves
@@ -67,6 +67,7 @@ The page makes a wild cave from a depth and a number from 1 to 999, as in "Deep 
 - A frozen tab sees only what's saved when it wakes. So its offer to undo a Restart outlasts rains that another tab played and then took back.
 - A browser has no lock on its storage. If two tabs save within a few milliseconds, even just to enter a cave, one save may be lost.
 - If the page can't load its worker, as when it has gone offline, it makes a wild cave itself and doesn't respond meanwhile.
+- A link can have any number of rains, though a host may refuse a very long address. On a desktop, one with 1,000 rains opens in half a second and one with 8,000 in two, and each Undo takes about as long.
 - In the Squeeze, the rim of one twin's mound covers a speck of the other's drain.
 
 ## What's proved
@@ -105,17 +106,23 @@ These hold for any cave, wild or not, and any rains, for calls that return. site
 - Caves lists a wild cave exactly when it has a record or rains. The list's order is only tested.
 - Surprise me always has caves to pick from, all of the chosen depth, and none that's been tried while an untried one is left.
 
+**Sending a game**
+
+- A link's rains give a game exactly when each is the digit of one of the cave's cracks, and none comes after the game's end. It's then the game of all those rains, in order. That the page opens as by the plain link otherwise is only tested.
+- Writing a game's rains for a link and reading them back gives the same stones and figures, with a falling rain as ended, in any cave of up to nine cracks. The trip through the clipboard and the address is only tested, and so is that the friend gets the same cave.
+- Putting a link's game on the page doesn't touch the browser's storage. That nothing else saves it before it's played on is only tested.
+
 ## What's only tested
 
 In this list, "every cave" is the twelve and at least the first wild cave of each depth. The slow script checks the walls, channels and numbers of all the wild caves.
 
 - That each of the twelve can be won, and that its par is the fewest rains. Their stars and "It can't be done sooner" rest on that. Two searches check all twelve: the proved solver, and one that plays a second, plain version of the rules.
 - That the game agrees with that plain version in every position that a player can reach, in all twelve caves and the first four of each depth. This checks reading the maps, and that the bats' passage is a shortest one.
-- That the page's game is the replay of its saved rains, whichever tab saved them. Only session.stet can change the game, and its claim is tested after each event of every page test. In two caves, the figures and the storage are compared with the plain version after each step of random play, in one tab and in two.
+- That the page's game is the replay of its saved rains, whichever tab saved them, unless it came by a link and hasn't been played on. Only session.stet can change the game, and its claim is tested after each event of every page test. In two caves, the figures and the storage are compared with the plain version after each step of random play, in one tab and in two.
 - That a name always gives the same wild cave. Making one uses only whole numbers, and no clock or storage. A test compares all 2,997 with recorded digests, and the slow script does so in JavaScript too.
 - That a wild cave has its depth's tiers, cracks and golden spikes, that the bats matter, and that no crack wins alone. That its channels don't cross or run under another spike's tag, and that its tags are clear. The gate tries each depth's first fifty, and the slow script tries them all.
 - That each depth's first fifty differ, and that random presses win at most one game in five there.
-- Links, the address, the wait for a cave, and Copy link.
+- Links, the address, the wait for a cave, Copy link and Copy game. What a link's game does to the visitor's own, in one tab and in two, and that it's silent and fits a phone.
 - That the slowest wild cave opens within three seconds, and that the slowest hint that was found comes within one. On a desktop they took 1.1 and 0.3 seconds. No phone has been timed.
 - Every cave's walls, where each channel starts and ends, and that a fork's odd unit is drawn going left.
 - That no forecast's number is under a tag or another number, for every rain in every cave, at eight sizes of label.
@@ -138,7 +145,7 @@ Indexes, sums and crack numbers that the compiler can't prove safe are checked a
 | wild/ | Making a wild cave: a plan, its chambers, and a search for a good puzzle there. Links and saved rains rely on this never giving other caves |
 | shapes/ | Where walls, channels and numbers go in the picture |
 | picture/ | The painting |
-| attempt.stet, progress.stet, place.stet | The rules of playing, saving and going on, with no vars or views |
+| attempt.stet, progress.stet, place.stet, link.stet | The rules of playing, saving, going on and links, with no vars or views |
 | session.stet, play.stet, travel.stet | The page's state. The views are beside them |
 
 The page uses Stet's look, icons, dialog and shortcuts. It leaves out extra/undo, because the saved list of rains is already a history, and one that outlasts a reload. It leaves out toasts and tooltips too, since a hint or a forecast should stay in view without covering the cave, and a Restart's offer, a win or a link that has to be copied by hand shouldn't time out. The wild list is a list of buttons in one fixed order, so it isn't an extra/data_table, and the depths aren't tabs, since they share one list. The warning over a cloud isn't a widgets/floating panel, which would flip onto the numbers where the sky is low.
