@@ -72,32 +72,38 @@ The page makes a wild cave from a depth and a number from 1 to 999, as in "Deep 
 
 ## What's proved
 
-These hold for any cave, wild or not, and any rains, for calls that return. site/src/rules/laws.stet states the rules that the claims refer to. No proof covers reading a cave from its map, or what's painted.
+These hold for any cave, wild or not, and any rains. The claims refer to the rules in site/src/rules/laws.stet. The proofs have three gaps:
+
+- They show that the game's answers are right, but not that an answer always comes.
+- The page around the game is only tested: reading a cave from its map, which button, key or link does what, and the words and picture that show an answer.
+- The rules on saving are proved of one tab's copy of the progress. Keeping that in the browser and sharing it between tabs are only tested, and [Limits](#limits) says when rains or records can be lost, even those of another cave.
 
 **Water and stone**
 
 - Every unit of a rain is deposited or reaches the river, and a game's totals always balance.
-- Each spike, column and fork gets just what was sent to it, and divides that as above, by the state that it was in before the rain. A forecast has the same amounts, and grows the same stones as the rain would.
-- Every way that water can take has a channel, and those that lead to the river carry just the units that aren't deposited. Where they're drawn is only tested.
+- Each spike, column and fork gets just the units that were sent to it, and divides them by the rules above, as the cave stood before the rain. That a fork's larger share is the left one is only tested.
+- A forecast has the same amounts as the rain would, and grows the same stones.
+- Every way that water can take has a channel, and those that lead to the river carry just the units that aren't deposited.
 - A rain never shrinks a stone or adds more than a unit to one, and no spike grows through its mound.
 - A spike fills cells down from the roof and its mound up from the floor, and only a column has no gap. A cell is open exactly when it's neither bedrock nor stone, and open cells only ever close.
 
 **Bats, winning and hints**
 
 - A passage that's found is open and unbroken from roost to mouth. If none is found, there is none.
-- The check behind a forecast's warning is true exactly when that rain would leave the bats no passage. That the news and the picture show it for the right cloud is only tested.
-- A game is won exactly when every golden column is whole and there's a passage. The count of those that are whole so far is only tested.
-- The solver's rains can all be played, they win, and no fewer do. If it finds none, no rains win.
-- A hint names the first rain of a quickest win, and its length. It says to undo only when the game can't be won, and then by the fewest rains that let it be won again, provided that the cave can be won at all. That the page never asks about a game that has gone on past its end is proved too, by Stet's experimental model of pages.
+- A forecast warns exactly when that rain would leave the bats no passage.
+- A game is won exactly when every golden column is whole and there's a passage. The count of golden columns so far, as in "2 of 3", is only tested.
+- The solver, which gives the hints, finds a win whenever there is one, and in the fewest rains.
+- A hint names the first rain of a quickest win, and how many rains that win takes. It says to undo only when the game can't be won, and then by the fewest rains that let it be won again. That last part assumes that the cave can be won at all, which for the twelve is only tested, as their pars are.
 
 **Playing and saving**
 
 - The page's game is always just what its list of rains makes of the untouched cave, and none of them fell after a win or after the bats were shut in.
-- A rain is refused only when the game has ended. Undo takes back just the last rain, even one that's falling, and Restart takes back all. Which button or key calls each is only tested.
-- Undo straight after a Restart that dropped rains, even one that was pressed twice, gives back just the game that was there. If any rains that can be played have been saved in that cave since, it leaves all that's saved as it is. A new rain ends the offer, and a cave that's taken up from what was saved has none. That the page takes it up again when another tab plays is only tested.
-- Entering a cave changes nothing that's saved but which cave is the latest, and gives the game of its saved rains. That links, Caves and Next cave all enter this way is only tested.
-- Saving a cave keeps all its rains, and taking it up from what was saved gives the same game. Saved rains that can be read are played up to the first that can't be played. The trip through JSON and the browser's storage is only tested, and so is which cave a reload opens.
-- Only rains that win set a record, which is the better of the old and new results. No other cave's rains or record change. A save replaces its own cave's rains, so that it keeps those of another tab is only tested. A saved record that beats the par is damage, so it's ignored until a real win replaces it.
+- A rain is refused only when the game has ended. Undo takes back just the last rain, even one that's falling, and Restart takes back all.
+- Undo straight after Restart gives back just the game that was on the page, even if Restart was pressed twice. If another tab has since saved a game with rains in that cave, Undo shows that game and changes nothing that's saved. A new rain, or entering a cave, ends the chance to undo a Restart.
+- Entering a cave gives the game of its saved rains, and changes no rains or record.
+- Saving a game and coming back to it gives the same game. If its saved rains are damaged but readable, they're played up to the first that can't be.
+- A save replaces that cave's rains, and changes no other cave's rains or record.
+- Only rains that win set a record, which is the better of the old and new results. Those rains may have come by a link. A saved record that beats the par is damage, so it's ignored until a real win replaces it.
 
 **Wild caves**
 
@@ -108,9 +114,9 @@ These hold for any cave, wild or not, and any rains, for calls that return. site
 
 **Sending a game**
 
-- A link's rains give a game exactly when each is the digit of one of the cave's cracks, and none comes after the game's end. It's then the game of all those rains, in order. That the page opens as by the plain link otherwise is only tested.
+- A link's rains give a game exactly when each is the digit of one of the cave's cracks, and none comes after the game's end. It's then the game of all those rains, in order.
 - Writing a game's rains for a link and reading them back gives the same stones and figures, with a falling rain as ended, in any cave of up to nine cracks. The trip through the clipboard and the address is only tested, and so is that the friend gets the same cave.
-- Putting a link's game on the page doesn't touch the browser's storage. That nothing else saves it before it's played on is only tested.
+- Showing a link's game saves none of its rains. That the visitor's own then stay saved until they rain, Undo or Restart is only tested. Any of those three replaces their own rains for good.
 
 ## What's only tested
 
