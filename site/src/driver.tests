@@ -120,3 +120,9 @@ pub fn is_in_sight(tab: BrowserTab, target: Str, width: Int, height: Int) -> Boo
 }
 
 pub fn warning_in_picture() -> Text { css(".stage p", text: "It would shut the bats in!") }
+
+// Where these words can all be read in a window of this size, without scrolling.
+pub fn find_in_sight(tab: BrowserTab, words: Str, width: Int, height: Int) -> BoundingBox? {
+  window = BoundingBox { x: 0.0, y: 0.0, width: F64(width), height: F64(height) }
+  tab.bounding_boxes(css("p, h3", text: words)).first_where(box => is_inside(box, window))
+}
