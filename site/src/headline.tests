@@ -1,6 +1,12 @@
 // A hint, a Restart's offer and the bats' being shut in, on a phone.
-import test_tabs { css, wait }
-import ./driver { choose_cave, cloud, figures, find_in_sight, open_page }
+import test_tabs { BoundingBox, BrowserTab, css, wait }
+import ./caves/choices { each_level }
+import ./driver { choose_cave, choose_level, cloud, figures, find_in_sight, news, open_page }
+import ./rules/cave { Cave }
+import ./rules/game { Game }
+import ./rules/samples { find_burial }
+import ./shapes/frame { fit }
+import ./shapes/labels { tag_of }
 
 with test_tabs
 
@@ -30,4 +36,65 @@ test "on a phone, a link's lost game says so in sight" {
   tab = open_page(has_touch_screen: true, address: "/?wild=abyss-999&rains=1444")
   tab.resize(360, 640)
   expect find_in_sight(tab, "The bats are shut in", 360, 640) is not none
+}
+
+// A box round each spike's number.
+fn tags(tab: BrowserTab, cave: Cave) -> List<BoundingBox> {
+  picture = tab.bounding_box(css("#cave"))
+  framing = fit(cave, picture.width, picture.height)
+  cave.junctions.filter_map(junction => {
+    :formation(stone) = junction.feature else return none
+    tag = tag_of(stone, framing.label_size())
+    corner = framing.to_pixels(tag.middle.moved(-tag.radius, -tag.radius))
+    side = 2.0 * tag.radius * framing.scale
+    BoundingBox { x: picture.x + corner.x, y: picture.y + corner.y, width: side, height: side }
+  })
+}
+
+// Presses a key, and looks for the news that it adds, which begins with `opening`.
+fn expect_answer(tab: BrowserTab, cave: Cave, window: (Int, Int), key: Str, opening: Str) {
+  parts = tab.bounding_boxes(css("button, #cave"))
+  tab.press(key)
+  wait(250ms)
+  said = news(tab)
+  from = said.find_bytes(opening) else panic("the news is: {said}")
+  answer = if opening == "The bats are shut in" { opening } else { said[from..] }
+  box = find_in_sight(tab, answer, window.0, window.1) else panic("out of sight: {answer}")
+  expect tab.bounding_boxes(css("button, #cave")) == parts
+  expect not (tab.bounding_boxes(css("button")) + tags(tab, cave)).any(it => it.overlaps(box))
+  expect tab.texts(css("[role=status], [role=alert]")).count(it => it.contains(answer)) == 1
+}
+
+test "in every cave on every phone, the newest answer is in sight, and moves and covers nothing" {
+  set_time_limit(300s)
+  (level, tab) = (each_level(1), open_page(has_touch_screen: true))
+  tab.set_reduced_motion(true)
+  choose_level(tab, level)
+
+  // A mouse that's left over a cloud would add its forecast to the news.
+  tab.hover(css("h1"))
+  burial = find_burial(Game(level.cave)).moves.map(crack => "{crack + 1}")
+  for key in burial { tab.press(key) }
+  for (width, height) in phones {
+    tab.resize(width, height)
+    tab.scroll_by(css("html"), 0.0, -2000.0)
+    wait(250ms)
+    hint = tab.bounding_box("Hint")
+    to_reach_hint = hint.y + hint.height - F64(height)
+    for distance in if to_reach_hint > 0.0 { [0.0, to_reach_hint][..] } else { [0.0][..] } {
+      tab.scroll_by(css("html"), 0.0, distance)
+      tab.press("u")
+      steps = [
+        (burial[burial.size - 1][..], "The bats are shut in"),
+        ("h", "This cave can't be won"),
+        ("r", "Restarted."),
+        ("h", "Try crack"),
+      ]
+      for (key, opening) in steps {
+        expect_answer(tab, level.cave, (width, height), key, opening)
+      }
+
+      tab.press("u")
+    }
+  }
 }

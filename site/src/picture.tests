@@ -7,6 +7,7 @@ import ./driver { cloud }
 import ./rules/bats
 import ./rules/cave { Cell }
 import ./rules/game { Game }
+import ./rules/samples { find_burial }
 import ./rules/solver { solve }
 import ./shapes/channels { lay_out }
 import ./shapes/geometry { along }
@@ -65,23 +66,6 @@ test "in every cave, the stones, their tags and the bats' way follow a whole win
     model.rain(crack)
     earlier = way
   }
-}
-
-// The fewest rains that shut the bats in.
-fn find_burial(start: Game) -> Game {
-  var queue = Deque<Game>(), seen = Set.of([start.deposits])
-  queue.push_back(start)
-  while queue.pop_front() is some(game) {
-    if game.outcome() == :bats_shut_in { return game }
-    if game.outcome() == :won { continue }
-    for crack in 0..game.cave.cracks.size {
-      var next = copy game
-      next.rain(crack)
-      if seen.add(next.deposits) { queue.push_back(next) }
-    }
-  }
-
-  panic("no rains shut the bats in")
 }
 
 test "in every cave, when the bats are shut in, their way goes and just their cells turn red" {
