@@ -1,6 +1,7 @@
 import icons { Icon }
 import widgets/shortcuts
 import ./chooser { Chooser }
+import ./headline { Headline }
 import ./help { Help }
 import ./keys { Request }
 import ./panel { Panel }
@@ -95,6 +96,7 @@ view Page() {
       <p class="waiting" role="status"><span class="spinner"></span>"Making {heading.title}…"</p>
     } else {
       <Stage/>
+      <Headline/>
       <Panel/>
     }
     if @shows_help { <Help on.close={@shows_help = false}/> }

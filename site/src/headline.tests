@@ -1,7 +1,9 @@
 // A hint, a Restart's offer and the bats' being shut in, on a phone.
 import test_tabs { BoundingBox, BrowserTab, css, wait }
 import ./caves/choices { each_level }
-import ./driver { choose_cave, choose_level, cloud, figures, find_in_sight, news, open_page }
+import ./driver {
+  choose_cave, choose_level, cloud, figures, find_in_sight, is_in_sight, news, open_page,
+}
 import ./rules/cave { Cave }
 import ./rules/game { Game }
 import ./rules/samples { find_burial }
@@ -97,4 +99,28 @@ test "in every cave on every phone, the newest answer is in sight, and moves and
       tab.press("u")
     }
   }
+}
+
+test "a headline goes with its news, stays through a forecast, and isn't in a wide window" {
+  tab = open_page(has_touch_screen: true)
+  tab.resize(360, 640)
+  headline = css(".headline")
+  expect not tab.is_visible(headline)
+  tab.tap("Hint")
+  tab.tap(cloud(2))
+  expect tab.texts(headline) == ["Try crack 1. You can win in 3 rains from here."]
+  expect tab.attribute(headline, "aria-hidden") == "true"
+  tab.resize(1280, 720)
+  expect not tab.is_visible(headline)
+  tab.resize(360, 640)
+  tab.tap(cloud(2))
+  expect not tab.is_visible(headline)
+}
+
+test "a hint stays in sight when a notice pushes the picture's foot out of the window" {
+  tab = open_page(has_touch_screen: true, address: "/?wild=deep-0")
+  tab.resize(390, 640)
+  tab.press("h")
+  expect not is_in_sight(tab, css("#cave"), 390, 640)
+  expect find_in_sight(tab, news(tab), 390, 640) is not none
 }

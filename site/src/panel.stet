@@ -16,14 +16,14 @@ pub view Panel() {
   </section>
 }
 
-fn commentary() -> Text {
+fn commentary() -> List<Text> {
   if play.falling is some(crack) {
     report = "A thousand years of rain run down crack {crack + 1}…"
     if play.finger_choice is some(next) and next != crack {
-      return "{report} {words.second_tap(next)}"
+      return [report, words.second_tap(next)]
     }
 
-    return report
+    return [report]
   }
 
   var sentences = List<Text>()
@@ -34,21 +34,24 @@ fn commentary() -> Text {
     if play.finger_choice == crack { sentences.push(words.second_tap(crack)) }
   }
 
-  if not sentences.is_empty() { return sentences.join(" ") }
-  "Press a cloud to make it rain. The number over a spike counts the drips that it still needs."
+  if not sentences.is_empty() { return sentences }
+  ["Press a cloud to make it rain. The number over a spike counts the drips that it still needs."]
 }
 
+// A screen reader hears only the parts that are new, so a forecast doesn't repeat a hint or an offer.
 view News() {
   <div class="news {play.outcome.name}">
-    <div role="status">
+    <div role="status" aria-atomic="false">
       match play.outcome {
-        :growing => <p>{commentary()}</p>
+        :growing => <p>
+          for part in commentary() { <span>"{part} "</span> }
+        </p>
         :won => {
           <h3>"The stones have met"</h3>
           <p>{words.verdict(play.game.moves.size, play.level.par)}</p>
         }
         :bats_shut_in => {
-          <h3>"The bats are shut in"</h3>
+          <h3>{words.shut_in}</h3>
           <p>
             if play.hint is some(hint) {
               {words.advice(hint)}

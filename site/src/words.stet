@@ -5,6 +5,7 @@ import ./rules/solver { Hint }
 const years_per_rain = 1000
 
 pub const bat_warning = "It would shut the bats in!"
+pub const shut_in = "The bats are shut in"
 
 pub fn rains(count: Int) -> Text { count.with_noun("rain", "rains") }
 

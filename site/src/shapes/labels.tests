@@ -3,6 +3,7 @@ import ../picture/rainfall { Rainfall }
 import ../rules/game { Game }
 import ../wild/maker { make }
 import ./channels { lay_out }
+import ./frame { fit }
 import ./geometry { smoothed }
 
 // Every set of channels that one rain can run through, as their places in `all`.
@@ -63,6 +64,21 @@ test "in a wild cave, even the largest tags are clear of each other, the other s
       nearest = Point(root(other).x, tag.middle.y.clamp(F64(other.top), F64(other.floor())))
       expect tag.overlap(tag_of(other, 1.7)) == 0.0
       expect tag.overlap(Disc { middle: nearest, radius: 1.0 }) == 0.0
+    }
+  }
+}
+
+test "in every cave, the lowest fifth of a phone's picture is clear of tags, for a headline" {
+  set_time_limit(120s)
+  cave = each_level(50).cave
+
+  // These are the tallest and the shortest picture for its width on the three phones.
+  for (width, height) in [(360.0, 403.2), (390.0, 392.0)] {
+    framing = fit(cave, width, height)
+    for junction in cave.junctions {
+      :formation(stone) = junction.feature else continue
+      tag = tag_of(stone, framing.label_size())
+      expect framing.to_pixels(tag.middle.moved(0.0, tag.radius)).y <= 0.8 * height
     }
   }
 }
