@@ -2,8 +2,8 @@
 import json
 import test_tabs { BrowserTab, css, wait }
 import ./driver {
-  ask_for_wild, choose_cave, choose_wild, cloud, copy_by, figures, follow_link, heading,
-  is_in_sight, news, open_page, rain_on, years,
+  ask_for_wild, choose_cave, choose_wild, cloud, copy_by, figures, find_in_sight, follow_link,
+  heading, is_in_sight, news, open_page, rain_on, years,
 }
 import ./progress { Progress }
 
@@ -12,7 +12,7 @@ with test_tabs
 const came_by_link = "This game came by a link."
 const bad_rains = "That link's rains can't be played."
 
-const warned = "{came_by_link} Playing on replaces your own rains here."
+const warned = "{came_by_link} Your own game is in Caves. A rain replaces it."
 
 fn saved_by(tab: BrowserTab) -> Progress {
   json.decode<Progress>(tab.stored(:local, "progress") else "\{}")
@@ -59,13 +59,19 @@ test "on a phone, a lost game is all in sight, and Undo takes back its rains one
   picture = tab.bounding_box(css("#cave"))
   expect copy_by(tab, "Copy link") == "/?wild=abyss-999"
   tab.tap("Undo")
-  expect figures(tab).ends_with("| Open | 3,000 | 11,000 | 8 | 7 | 1") and notices(tab) == ""
+  expect figures(tab).ends_with("| Open | 3,000 | 11,000 | 8 | 7 | 1")
+  expect tab.address() == "/?wild=abyss-999&rains=144"
+  tab.tap("Hint")
+  expect find_in_sight(tab, "Try crack 2. You can win in 8 rains from here.", 360, 640) is not none
+  expect notices(tab) == came_by_link and is_in_sight(tab, css(".linked"), 360, 640)
   expect tab.bounding_box(css("#cave")) == picture
   expect copy_by(tab, "Copy game") == "/?wild=abyss-999&rains=144"
   reload(tab)
   expect years(tab) == "3,000"
   tab.tap("Undo")
   expect years(tab) == "2,000"
+  follow_link(tab, "/?wild=abyss-999")
+  expect years(tab) == "0"
 }
 
 test "if a link's rains can't all be played, none is" {
@@ -167,24 +173,71 @@ test "the plain link, the plain address and Caves all lead back to the visitor's
   }
 }
 
-test "a rain, Undo or Restart makes a link's game the visitor's own" {
+test "only a rain makes a link's game the visitor's own" {
   set_time_limit(120s)
   tab = open_with_own_game()
-  cases: List<(Text, List<Int>, Int)> = [
-    ("2", [0, 0, 0, 0, 1], 5),
-    ("u", [0, 0, 0], 9),
-    ("r", [], 9),
-    ("ru", [0, 0, 0, 0], 9),
+
+  // Each has the keys, the saved rains and record, and the years and notices after a reload.
+  cases: List<(Text, List<Int>, Int, Text, Text)> = [
+    ("2", [0, 0, 0, 0, 1], 5, "5,000", ""),
+    ("u", [2, 0], 9, "3,000", warned),
+    ("r", [2, 0], 9, "2,000", ""),
+    ("ru", [2, 0], 9, "4,000", warned),
+    ("uuuuu", [2, 0], 9, "2,000", ""),
+    ("r2", [1], 9, "1,000", ""),
   ]
-  (keys, moves, best) = cases[each(0..4)]
+  (keys, moves, best, gone_by, said) = cases[each(0..cases.size)]
   var expected = saved_by(tab)
   expected.moves["shallow-7"] = moves
   expected.best["shallow-7"] = best
   follow_link(tab, "/?wild=shallow-7&rains=1111")
   for key in keys.chars { tab.press("{key}") }
-  expect notices(tab) == "" and saved_by(tab) == expected
+  expect notices(tab) == (if keys.has('2') { "" } else { warned }) and saved_by(tab) == expected
   reload(tab)
-  expect years(tab) == (1000 * moves.size).with_commas() and notices(tab) == ""
+  expect years(tab) == gone_by and notices(tab) == said
+}
+
+test "Restart and Undo on a friend's game leave my seven rains, until I rain" {
+  set_time_limit(120s)
+  other = open_page(address: "/?wild=deep-42")
+  rain_on(other, [1, 1, 1, 1, 2, 4, 4])
+  tab = open_page(address: "/?wild=deep-42&rains=11")
+  expect years(tab) == "2,000" and notices(tab) == warned
+  steps = [("Restart", "0", ""), ("Undo", "2,000", "&rains=11"), ("Undo", "1,000", "&rains=1")]
+  for (button, gone_by, rains) in steps {
+    tab.click(button)
+    wait(500ms)
+    expect (years(tab), years(other)) == (gone_by, "7,000") and notices(tab) == warned
+    expect tab.address() == "/?wild=deep-42{rains}"
+  }
+
+  if each(true, false) {
+    choose_wild(tab, "Deep", 42)
+    expect years(tab) == "7,000" and figures(tab).ends_with("| 11 | 11 | 0")
+  } else {
+    rain_on(tab, [2])
+    expect notices(tab) == "" and tab.address() == "/?wild=deep-42"
+    played = figures(tab)
+    expect years(tab) == "2,000" and played.ends_with("| 4 | 4 | 0")
+    reload(tab)
+    expect figures(tab) == played and figures(other) == played
+  }
+}
+
+test "a friend's win earns no star by Restart and Undo, but does by a rain of my own" {
+  set_time_limit(120s)
+  tab = open_page(address: "/?wild=shallow-7&rains=11112")
+  for button in ["Restart", "Undo"] { tab.click(button) }
+  expect tab.is_visible("The stones have met") and figures(tab).ends_with("| 11 | 9 | 2")
+  expect saved_by(tab) == Progress { current: "shallow-7" }
+  tab.click("Caves")
+  expect tab.texts(css(".wild li")).is_empty()
+  tab.press("escape")
+  tab.click("Undo")
+  expect figures(tab).ends_with("| 8 | 6 | 2")
+  rain_on(tab, [2])
+  tab.click("Caves")
+  expect tab.texts(css(".wild li")) == ["Shallow 7 ★ Perfect in 5 rains"]
 }
 
 test "a link's game outlasts another tab's play elsewhere, and gives way to its play here" {
