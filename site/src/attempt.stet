@@ -7,11 +7,13 @@ import ./rules/laws
 
 // `falling` is the crack that a rain is going down. Until it ends, `game` is the cave as it stood
 // when the rain began. `dropped` has the rains that a Restart just took, for Undo to bring back.
+// A game that came by a link is *borrowed* until the visitor adds a rain of their own.
 pub type Attempt {
   pub readonly level: Level,
   pub readonly game: Game,
   pub readonly falling: Int? = none,
   pub readonly dropped: List<Int> = [],
+  pub readonly is_borrowed: Bool = false,
 }
   claim identical(@game.cave.value, @level.cave)
   // No rain is ever played after the game's end, so a replay of these rains leaves none out.
@@ -24,6 +26,7 @@ pub type Attempt {
 // Takes up a cave where its saved rains left it.
 pub fn Attempt.new(progress: Progress, level: Level) -> Attempt {
   claim identical(result.level, level) and result.falling is none and result.dropped.is_empty()
+  claim not result.is_borrowed
   claim if progress.moves.get(level.id) is none { result.game.moves.is_empty() }
   claim if progress.moves.get(level.id) is some(saved) {
     result.game.moves.size <= saved.size and result.game.moves == saved[..result.game.moves.size]
@@ -64,12 +67,13 @@ pub fn Attempt.from_link(level: Level, rains: Str) -> Attempt? {
       and moves == linked.game.moves
       and linked.falling is none
       and linked.dropped.is_empty()
+      and linked.is_borrowed
   }
 
   wanted = try read_rains(rains)
   game = replay(copy level.cave, wanted)
   if game.moves.size < wanted.size { return none }
-  Attempt { level: copy level, game }
+  Attempt { level: copy level, game, is_borrowed: true }
 }
 
 // The rains so far, including one that's still falling.
@@ -92,7 +96,7 @@ fn Attempt.settled(self) -> Game {
 
 pub fn Attempt.finish_rain(edit self) {
   claim identical(@level, old @level) and @falling is none and @game.moves == old @moves()
-  claim @dropped == old @dropped
+  claim @dropped == old @dropped and @is_borrowed == old @is_borrowed
 
   if @falling.take() is some(crack) { @game.rain(crack) }
 }
@@ -108,17 +112,20 @@ pub fn Attempt.begin_rain(edit self, crack: Int) -> Bool {
     @falling is none
   }
 
+  claim @is_borrowed == (old @is_borrowed and not result)
+
   @finish_rain()
   if @game.outcome() != :growing { return false }
   @falling = crack
   @dropped = []
+  @is_borrowed = false
   true
 }
 
 // Takes back the last rain, even if it's still falling.
 pub fn Attempt.undo(edit self) {
   spec before = old @moves()
-  claim identical(@level, old @level) and @falling is none
+  claim identical(@level, old @level) and @falling is none and @is_borrowed == old @is_borrowed
   claim @game.moves == before[..max(before.size - 1, 0)]
 
   moves = @moves()
@@ -127,7 +134,7 @@ pub fn Attempt.undo(edit self) {
 }
 
 pub fn Attempt.restart(edit self) {
-  claim identical(@level, old @level) and @moves().is_empty()
+  claim identical(@level, old @level) and @moves().is_empty() and @is_borrowed == old @is_borrowed
   claim if old @moves().is_empty() { identical(self, old self) } else { @dropped == old @moves() }
 
   moves = @moves()
@@ -140,6 +147,7 @@ pub fn Attempt.restart(edit self) {
 // Brings back the dropped rains, and saves them. If another tab has played this cave since, its
 // rains are taken up instead.
 pub fn Attempt.undo_restart(edit self, edit progress: Progress) {
+  proved require not @is_borrowed
   spec latest = Attempt(old progress, old @level).game.moves
   claim identical(@level, old @level) and @falling is none and @dropped.is_empty()
   claim if latest.is_empty() {
@@ -155,8 +163,10 @@ pub fn Attempt.undo_restart(edit self, edit progress: Progress) {
   @save_in(edit progress)
 }
 
-// A rain is saved as it begins, so that leaving in the middle of one loses nothing.
+// A rain is saved as it begins, so that leaving in the middle of one loses nothing. A borrowed
+// game is never saved, since it would replace the visitor's own, or earn them a friend's star.
 pub fn Attempt.save_in(self, edit progress: Progress) {
+  proved require not @is_borrowed
   spec level = @level
   claim progress.current == level.id and progress.moves.get(level.id) == @moves()
   claim every other: Text {
@@ -181,6 +191,7 @@ pub fn Attempt.save_in(self, edit progress: Progress) {
 
 // A reload gives back just the game that was saved, whatever else was in storage.
 pub fn survives_a_reload(attempt: Attempt, take progress: Progress) -> Bool {
+  require not attempt.is_borrowed
   claim result
 
   attempt.save_in(edit progress)
@@ -202,7 +213,7 @@ pub fn survives_a_link(attempt: Attempt) -> Bool {
 
 // A slip on Restart costs nothing, even if it's pressed twice.
 pub fn survives_a_restart(take attempt: Attempt, take progress: Progress, is_twice: Bool) -> Bool {
-  require not attempt.moves().is_empty()
+  require not attempt.moves().is_empty() and not attempt.is_borrowed
   claim result
 
   before = attempt.settled()

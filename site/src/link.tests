@@ -1,6 +1,8 @@
 // Opening a link that has rains.
 import json
+import random
 import test_tabs { BrowserTab, css, wait }
+import ./caves/model { play_model }
 import ./driver {
   ask_for_wild, choose_cave, choose_wild, cloud, copy_by, figures, find_in_sight, follow_link,
   heading, is_in_sight, news, open_page, rain_on, years,
@@ -281,5 +283,45 @@ test "on a phone, no notice of a link moves the clouds when a rain ends it" {
     expect notices(tab) != ""
     tab.press("1")
     expect notices(tab) == "" and tab.bounding_box(css("#cave")) == picture
+  }
+}
+
+// A rain is tried only once the game has ended, where it's refused.
+test "whatever is done with a link's game short of a rain, it's shown and addressed but not saved" {
+  set_time_limit(300s)
+  (seed, rains) = each((0, "11112"), (1, "22"), (2, "313"))
+  other = open_with_own_game()
+  follow_link(other, "/?wild=shallow-7")
+  before = saved_by(other)
+  tab = open_page(address: "/?wild=shallow-7&rains={rains}")
+  var rng = random.new(seed), shown = read_rains(rains) else [], dropped = List<Int>()
+  for _ in 0..30 {
+    step = ["u", "u", "r", "r", "h", "1", "open", "wake"][rng.below(8)]
+    match step {
+      "u" => if shown.pop() is none { shown = replace(edit dropped, []) }
+      "r" => if not shown.is_empty() { dropped = replace(edit shown, []) }
+      "1" => if play_model("shallow-7", shown).outcome() == :growing { continue }
+      else => {}
+    }
+
+    if step == "open" {
+      dropped = []
+      if shown.is_empty() { shown = read_rains(rains) else [] }
+      follow_link(tab, "/?wild=shallow-7&rains={write_rains(shown)}")
+    } else if step == "wake" {
+      tab.hide()
+      tab.show()
+    } else {
+      tab.press(step)
+    }
+
+    wait(250ms)
+    model = play_model("shallow-7", shown)
+    expect saved_by(tab) == before and years(other) == "2,000"
+    expect years(tab) == (1000 * shown.size).with_commas()
+    expect figures(tab).ends_with("| {model.kept} | {model.drained}")
+    expect notices(tab) == if shown == [2, 0] { came_by_link } else { warned }
+    expect tab.address()
+      == "/?wild=shallow-7" + if shown.is_empty() { "" } else { "&rains={write_rains(shown)}" }
   }
 }
