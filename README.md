@@ -31,7 +31,7 @@ slow/every_wild_cave.sh checks every wild cave, in a few minutes. Run it after c
 - **In a narrow window, a hint, a Restart's offer or "The bats are shut in" is repeated along the picture's foot,** for as long as it stands. Of two, the newer shows. It moves nothing, and covers no cloud, spike's number or button. A screen reader hears it from the news alone, and only what's new there.
 - **A win never scrolls the page.** In a small window its news and Next cave are a bar along the foot, clear of the cave's mouth, and what's under the bar can be scrolled out. Enter goes on to the next cave.
 - **With reduced motion a rain is over at once,** and its notes sound as one chord, with the power of a single note. Undo, a reload and another tab's rains are silent.
-- **Tabs in one cave share one game.** Each shows what the others play. A link's game joins in once it's played on.
+- **Tabs in one cave share one game.** Each shows what the others play. A link's game joins in once it's rained on.
 - **A saved record below the par is ignored,** until a real win replaces it.
 
 ## Wild caves
@@ -55,11 +55,12 @@ The page makes a wild cave from a depth and a number from 1 to 999, as in "Deep 
 ## Sending a game
 
 - **Copy game copies a wild cave's link with your rains,** as in `?wild=deep-42&rains=112`, or shows it if the browser refuses. Each digit is a crack's number. A falling rain counts, and those taken back don't. It's disabled while there are no rains or the cave is being made, and what it said shows only while the rains are those that it copied.
-- **That link shows the game at once and in silence.** The page says "This game came by a link." in place of the cave's lesson, until the next rain, Undo or Restart, or until a cave is chosen.
-- **Looking at a link's game costs nothing.** The visitor's own rains stay saved, and the plain link or Caves opens them. A link's win sets no record. The address keeps the rains, so a reload shows them again.
-- **A rain, Undo or Restart makes the game the visitor's own.** It's saved in place of their rains in that cave, and the page warns of that beforehand if they have others. The rains leave the address, so a reload keeps what they did. From then on a win counts as any does, even one that Undo brings back after a Restart.
-- **Other tabs don't see a link's game until it's played on.** If one of them changes that cave's rains first, its game takes the link's place.
-- **If a link's rains can't all be played, none is.** The cave opens as by its plain link, and the page says "That link's rains can't be played." in the same place and for as long. An empty `rains=` is the plain link, and rains are ignored in a link that names no cave.
+- **That link shows the game at once and in silence.** The page says "This game came by a link." in place of the cave's lesson, until the next rain, or until a cave is chosen.
+- **Looking at a link's game costs nothing.** Undo and Restart work as usual on what's shown, and save nothing. The visitor's own rains stay saved, and the plain link or Caves opens them. A link's win sets no record, even one that Undo brings back after a Restart.
+- **The address follows the rains that are shown,** so a reload shows them again. With none left it's the plain link, and a reload opens the visitor's own game.
+- **Only a rain makes the game the visitor's own.** The shown game is saved with that rain added, in place of their rains in that cave. While they have others there, the page warns "Your own game is in Caves. A rain replaces it." The rains leave the address, so a reload keeps what they did, and from then on a win counts as any does.
+- **Other tabs don't see a link's game until it's rained on.** If one of them changes that cave's rains first, its game takes the link's place.
+- **If a link's rains can't all be played, none is.** The cave opens as by its plain link, and the page says "That link's rains can't be played." in the same place, until the next rain, Undo or Restart, or until a cave is chosen. An empty `rains=` is the plain link, and rains are ignored in a link that names no cave.
 
 ## Limits
 
@@ -100,11 +101,11 @@ These hold for any cave, wild or not, and any rains. The claims refer to the rul
 
 - The page's game is always just what its list of rains makes of the untouched cave, and none of them fell after a win or after the bats were shut in.
 - A rain is refused only when the game has ended. Undo takes back just the last rain, even one that's falling, and Restart takes back all.
-- Undo straight after Restart gives back just the game that was on the page, even if Restart was pressed twice. If another tab has since saved a game with rains in that cave, Undo shows that game and changes nothing that's saved. A new rain, or entering a cave, ends the chance to undo a Restart.
+- Undo straight after Restart gives back just the game that was on the page, even if Restart was pressed twice. In the player's own game, if another tab has since saved a game with rains in that cave, Undo shows that game and changes nothing that's saved. A new rain, or entering a cave, ends the chance to undo a Restart.
 - Entering a cave gives the game of its saved rains, and changes no rains or record.
 - Saving a game and coming back to it gives the same game. If its saved rains are damaged but readable, they're played up to the first that can't be.
 - A save replaces that cave's rains, and changes no other cave's rains or record.
-- Only rains that win set a record, which is the better of the old and new results. Those rains may have come by a link. A saved record that beats the par is damage, so it's ignored until a real win replaces it.
+- Only rains that win set a record, which is the better of the old and new results. All but the last of those rains may have come by a link. A saved record that beats the par is damage, so it's ignored until a real win replaces it.
 
 **Wild caves**
 
@@ -117,7 +118,7 @@ These hold for any cave, wild or not, and any rains. The claims refer to the rul
 
 - A link's rains give a game exactly when each is the digit of one of the cave's cracks, and none comes after the game's end. It's then the game of all those rains, in order.
 - Writing a game's rains for a link and reading them back gives the same stones and figures, with a falling rain as ended, in any cave of up to nine cracks. The trip through the clipboard and the address is only tested, and so is that the friend gets the same cave.
-- Showing a link's game saves none of its rains. That the visitor's own then stay saved until they rain, Undo or Restart is only tested. Any of those three replaces their own rains for good.
+- A link's game stays the link's through any Undo, Restart or refused rain, and until a rain is accepted it's never saved and sets no record. That the page changes saved rains and records in no other way is only tested. A rain replaces the visitor's own rains for good.
 
 ## What's only tested
 
@@ -125,11 +126,11 @@ In this list, "every cave" is the twelve and at least the first wild cave of eac
 
 - That each of the twelve can be won, and that its par is the fewest rains. Their stars and "It can't be done sooner" rest on that. Two searches check all twelve: the proved solver, and one that plays a second, plain version of the rules.
 - That the game agrees with that plain version in every position that a player can reach, in all twelve caves and the first four of each depth. This checks reading the maps, and that the bats' passage is a shortest one.
-- That the page's game is the replay of its saved rains, whichever tab saved them, unless it came by a link and hasn't been played on. Only session.stet can change the game, and its claim is tested after each event of every page test. In two caves, the figures and the storage are compared with the plain version after each step of random play, in one tab and in two.
+- That the page's game is the replay of its saved rains, whichever tab saved them, unless it came by a link and hasn't been rained on. Only session.stet can change the game, and its claims are tested after each event of every page test. In two caves, the figures and the storage are compared with the plain version after each step of random play, in one tab and in two.
 - That a name always gives the same wild cave. Making one uses only whole numbers, and no clock or storage. A test compares all 2,997 with recorded digests, and the slow script does so in JavaScript too.
 - That a wild cave has its depth's tiers, cracks and golden spikes, that the bats matter, and that no crack wins alone. That its channels don't cross or run under another spike's tag, and that its tags are clear. The gate tries each depth's first fifty, and the slow script tries them all.
 - That each depth's first fifty differ, and that random presses win at most one game in five there.
-- Links, the address, the wait for a cave, Copy link and Copy game. What a link's game does to the visitor's own, in one tab and in two, and that it's silent and fits a phone.
+- Links, the address, the wait for a cave, Copy link and Copy game. What a link's game does to the visitor's own and to the address, in one tab and in two, and that it's silent and fits a phone.
 - That the slowest wild cave opens within three seconds, and that the slowest hint that was found comes within one. On a desktop they took 1.1 and 0.3 seconds. No phone has been timed.
 - Every cave's walls, where each channel starts and ends, and that a fork's odd unit is drawn going left.
 - That no forecast's number is under a tag or another number, for every rain in every cave, at eight sizes of label.

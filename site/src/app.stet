@@ -52,12 +52,12 @@ view Lesson(text: Str) {
     match if travel.is_waiting { Arrival.plain } else { session.arrival } {
       :plain => <p>{text}</p>
       :refused => <p class="bad-link" role="alert">"That link's rains can't be played."</p>
-      :linked(own) => <div role="alert">
-        <p class="linked">"This game came by a link."</p>
+      :linked(own) => <p role="alert">
+        <span class="linked">"This game came by a link."</span>
         if not own.is_empty() and own != play.moves {
-          <p>"Playing on replaces your own rains here."</p>
+          " " <span>"Your own game is in Caves. A rain replaces it."</span>
         }
-      </div>
+      </p>
     }
   </div>
 }

@@ -144,6 +144,16 @@ pub fn Attempt.restart(edit self) {
   @dropped = moves
 }
 
+// Brings back the dropped rains, and saves nothing.
+pub fn Attempt.bring_back(edit self) {
+  require not @dropped.is_empty()
+  claim identical(@level, old @level) and @falling is none and @is_borrowed == old @is_borrowed
+  claim @game.moves == old @dropped and @dropped.is_empty()
+
+  @game = replay(@level.cave, @dropped)
+  @dropped = []
+}
+
 // Brings back the dropped rains, and saves them. If another tab has played this cave since, its
 // rains are taken up instead.
 pub fn Attempt.undo_restart(edit self, edit progress: Progress) {

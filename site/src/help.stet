@@ -34,7 +34,7 @@ pub view Help(on.close) {
         "After the twelve, or at any time from Caves, choose a depth and a number from 1 to 999. The same two make the same cave for everyone, and it can always be won. Copy link gives you its address, to send to a friend."
       </Rule>
       <Rule name="Sending a game.">
-        "In a wild cave, Copy game gives you a link with your rains in it. Your friend sees the cave as you left it, and can play on from there."
+        "In a wild cave, Copy game gives you a link with your rains in it. Your friend sees the cave as you left it, and can look through it with Undo and Restart, which save nothing. Only a rain makes it their game, in place of their own in that cave."
       </Rule>
     </ul>
     <shortcuts.Sheet class="wide-only" commands={keys.commands}/>

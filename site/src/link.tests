@@ -325,3 +325,22 @@ test "whatever is done with a link's game short of a rain, it's shown and addres
       == "/?wild=shallow-7" + if shown.is_empty() { "" } else { "&rains={write_rains(shown)}" }
   }
 }
+
+test "the address follows Undo and Restart with no scroll, no move of the focus and no step for Back" {
+  tab = open_page()
+  tab.resize(360, 640)
+  follow_link(tab, "/?wild=shallow-7&rains=111")
+  tab.scroll_by(css("html"), 0.0, 100.0)
+  wait(500ms)
+  picture = tab.bounding_box(css("#cave"))
+  tab.focus("Undo")
+  for key in ["enter", "r", "enter"] {
+    tab.press(key)
+    wait(500ms)
+    expect tab.is_focused("Undo") and tab.bounding_box(css("#cave")) == picture
+  }
+
+  expect tab.address() == "/?wild=shallow-7&rains=11"
+  tab.back()
+  expect not tab.address().contains("rains")
+}

@@ -15,7 +15,7 @@ pub var current =
 
 pub var hint: Hint? = none
 
-// What became of a link's rains. A link's game isn't saved until it's played on, so the visitor's
+// What became of a link's rains. A link's game isn't saved until it's rained on, so the visitor's
 // `own` rains are still the saved ones.
 pub type Arrival = plain | linked(own: List<Int>) | refused
 
@@ -26,16 +26,17 @@ pub live own_moves = if @arrival is :linked(own) { own } else { @current.moves()
 // Unless it came by a link, the game on the page is the replay of its saved rains, whichever tab
 // saved them. If it did, those are as the visitor left them.
 tested claim Attempt(@progress, @current.level).game.moves == @own_moves
+tested claim (@arrival is :linked(_)) == @current.is_borrowed
 
 fn show(next: Attempt) {
   @current = next
   @hint = none
-  @arrival = :plain
+  if not next.is_borrowed { @arrival = :plain }
 }
 
 pub fn take_up(next: Attempt) {
   show(next)
-  @saved.change(it => next.save_in(edit it))
+  if not next.is_borrowed { @saved.change(it => next.save_in(edit it)) }
 }
 
 // These two go by the newest saved progress, since another tab's save may not have been heard yet.
@@ -43,6 +44,12 @@ pub fn enter(level: Level) { show(@saved.change(it => attempt.enter(edit it, lev
 
 pub fn undo_restart() {
   restarted = copy @current
+  if restarted.is_borrowed {
+    var next = copy restarted
+    next.bring_back()
+    return show(next)
+  }
+
   show(@saved.change(it => {
     var next = copy restarted
     next.undo_restart(edit it)

@@ -92,4 +92,5 @@ test "How to play tells of Copy game" {
   tab = open_page()
   tab.click("How to play")
   expect tab.has_text(css("dialog"), "Copy game gives you a link with your rains in it.")
+  expect tab.has_text(css("dialog"), "which save nothing. Only a rain makes it their game")
 }

@@ -2,7 +2,7 @@
 import router
 import worker
 import ./caves/catalog { levels }
-import ./link { address }
+import ./link { address, write_rains }
 import ./place { Place, find_place }
 import ./play
 import ./session
@@ -20,8 +20,14 @@ var link_rains: Text = if linked_name() is none { "" } else { router.query("rain
 // Until the chosen cave has been made, the session holds another, which mustn't be shown or played.
 pub live is_waiting = @place.id() != play.level.id
 
-// The address drops a link's rains once they're played on, so that a reload keeps what was played.
-live rains_in_address = if @is_waiting or session.arrival is :linked(_) { @link_rains } else { "" }
+// A borrowed game is kept only in the address. A rain saves it, and the address then drops it.
+live rains_in_address = if @is_waiting {
+  @link_rains
+} else if session.current.is_borrowed {
+  write_rains(play.moves)
+} else {
+  ""
+}
 
 fn linked_name() -> Name? { read_id(try router.query("wild")) }
 
