@@ -63,7 +63,7 @@ class Chromium:
         self.process.wait()
 
 
-def run_check(check):
+def run_check(check, handler=http.server.SimpleHTTPRequestHandler):
     """Serves the page, opens it, and calls `check` with the browser."""
     program = os.environ.get("CHROME") or os.environ.get("CHROME_PATH") or shutil.which("chromium")
     if not program:
@@ -71,7 +71,7 @@ def run_check(check):
     signal.signal(signal.SIGALRM, lambda *_: sys.exit("Chromium stopped answering"))
     signal.alarm(120)
 
-    files = functools.partial(http.server.SimpleHTTPRequestHandler, directory=os.environ["SITE"])
+    files = functools.partial(handler, directory=os.environ["SITE"])
     server = http.server.ThreadingHTTPServer(("127.0.0.1", 0), files)
     threading.Thread(target=server.serve_forever, daemon=True).start()
     with tempfile.TemporaryDirectory(ignore_cleanup_errors=True) as profile:

@@ -6,6 +6,7 @@ import time
 
 sys.dont_write_bytecode = True
 from chromium import run_check
+from player import ask_for_abyss, run, wait_for
 
 # Of all the wild caves, this took the longest to make. Of 7,500 random games in the Abyss, this one
 # took the longest to give a hint in.
@@ -14,40 +15,6 @@ SLOWEST_HINT, SLOWEST_RAINS = 637, "5153223"
 
 # Rains that grow nothing can go on for ever, but many hosts refuse a link that's much longer.
 LONGEST_RAINS = "1" * 7997 + "444"
-
-HELPERS = """
-  const button = text => [...document.querySelectorAll("button")].find(it => it.innerText.includes(text));
-  const says = text => document.body.innerText.includes(text);
-  const isOpen = title => says(title) && !!document.querySelector(".cloud");
-  const refuseToCopy = () => {
-    navigator.clipboard.writeText = navigator.clipboard.write = () => Promise.reject(new Error());
-    document.execCommand = () => false;
-  };
-"""
-
-
-def run(chromium, script):
-    return chromium.run(f"{{ {HELPERS} {script} }}")
-
-
-def wait_for(chromium, condition, what, limit=20, script=""):
-    """Runs the script, and waits for the condition to hold within `limit` seconds of its start."""
-    start = time.monotonic()
-    run(chromium, script)
-    assert chromium.becomes_true(f"{{ {HELPERS} {condition} }}"), f"{what} didn't happen"
-    seconds = time.monotonic() - start
-    print(f"{what}: {seconds:.2f} s")
-    assert seconds < limit, f"{what} took too long"
-
-
-def ask_for_abyss(chromium, number):
-    wait_for(chromium, 'says("Surprise me")', "Caves", script='button("Caves").click()')
-    run(chromium, f"""
-      document.querySelector(".segmented :last-child").click();
-      const field = document.querySelector("dialog input");
-      field.value = {number};
-      field.dispatchEvent(new Event("input", {{ bubbles: true }}));
-      field.form.requestSubmit();""")
 
 
 def check_games(chromium):
