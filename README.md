@@ -47,7 +47,7 @@ The page makes a wild cave from a depth and a number from 1 to 999, as in "Deep 
 - **Each is a real puzzle.** It starts with the bats' way open, and its par is the fewest rains that win. Ignoring the bats, the golden columns could be finished sooner. No crack wins alone, and pressing clouds at random wins at most one game in five.
 - **Caves has a wild section.** Choose a depth, and type a number or press Surprise me. That picks a cave that you've neither won nor have rains in, or any if none is left. The others are listed there, by depth and then number. A number is digits alone, and spaces around it or zeros before it don't matter.
 - **Next cave** leads from The Cathedral to Shallow 1, and from a wild cave to its depth's next number, or from 999 to 1. Wild caves don't count toward the twelve.
-- **While a cave is being made,** the page says so in place of the picture, and no key plays the cave that was left. Caves and How to play still work, and the latest choice wins.
+- **While a cave is being made,** the page says so in place of the picture, and no key plays the cave that was left. Caves and How to play still work, and the latest choice wins. The cave opens within ten seconds even if the worker's download never ends, and a late download changes nothing.
 - **The address names the wild cave,** as in `?wild=deep-42`, from the moment that it's asked for. In the twelve it names none. Changing caves adds no step for Back. Copy link copies the cave's link with no rains, or shows it if the browser refuses.
 - **A plain link opens its cave with the visitor's own rains.** The plain address opens the cave that was last entered or played, in any tab. So does a link that isn't spelled just as the page would spell it, and the page says so until another cave is chosen.
 - **Entering any cave changes no rains and no record,** even by a link that has rains. It saves only which cave that was.
@@ -68,7 +68,7 @@ The page makes a wild cave from a depth and a number from 1 to 999, as in "Deep 
 - If a save fails and another tab then saves, the first tab says that it couldn't save, and what it plays is lost at a reload.
 - A frozen tab sees only what's saved when it wakes. So its offer to undo a Restart outlasts rains that another tab played and then took back.
 - A browser has no lock on its storage. If two tabs save within a few milliseconds, even just to enter a cave, one save may be lost.
-- If the page can't load its worker, as when it has gone offline, it makes a wild cave itself and doesn't respond meanwhile.
+- If the page can't load its worker within two seconds, as when it's offline or on a weak signal, it makes a wild cave itself and doesn't respond meanwhile.
 - A link can have any number of rains, though a host may refuse a very long address. On a desktop, one with 1,000 rains opens in half a second and one with 8,000 in two, and each Undo takes about as long.
 - In the Squeeze, the rim of one twin's mound covers a speck of the other's drain.
 
@@ -132,6 +132,7 @@ In this list, "every cave" is the twelve and at least the first wild cave of eac
 - That each depth's first fifty differ, and that random presses win at most one game in five there.
 - Links, the address, the wait for a cave, Copy link and Copy game. What a link's game does to the visitor's own and to the address, in one tab and in two, and that it's silent and fits a phone.
 - That the slowest wild cave opens within three seconds, and that the slowest hint that was found comes within one. On a desktop they took 1.1 and 0.3 seconds. No phone has been timed.
+- That a wild cave opens within ten seconds, by each way in, while the worker's download is held back.
 - Every cave's walls, where each channel starts and ends, and that a fork's odd unit is drawn going left.
 - That no forecast's number is under a tag or another number, for every rain in every cave, at eight sizes of label.
 - The picture of every cave, by reading pixels: the stones, their tags and the bats' way through one winning game, the red cells after one lost game, and the drains and their forecast numbers in one position. The clouds, the forecast's stones and a falling rain are read only in the first cave, and grains in the river only in the fourth.

@@ -86,7 +86,14 @@ def check(chromium):
     assert run(chromium, shows("6,000", "9 9 0")), "the late download changed the game"
     assert run(chromium, "localStorage.progress") == saved, "the late download changed the save"
     ask_for_abyss(chromium, 4)
-    wait_for(chromium, 'isOpen("Abyss 4")', "a cave once the signal is back", 2)
+    wait_for(chromium, 'isOpen("Abyss 4")', "a cave once the signal is back", 10)
+
+    # A worker that has come needs no second download, so there's no wait if the signal goes again.
+    let_through.clear()
+    was_asked.clear()
+    ask_for_abyss(chromium, 5)
+    wait_for(chromium, 'isOpen("Abyss 5")', "a cave from the same worker", 10)
+    assert not was_asked.is_set(), "the worker was downloaded again"
 
 
 run_check(check, Stalling)

@@ -38,7 +38,8 @@ fn commentary() -> List<Text> {
   ["Press a cloud to make it rain. The number over a spike counts the drips that it still needs."]
 }
 
-// A screen reader hears only the parts that are new, so a forecast doesn't repeat a hint or an offer.
+// A screen reader hears only the parts that are new, so a forecast doesn't repeat a hint or an
+// offer.
 view News() {
   <div class="news {play.outcome.name}">
     <div role="status" aria-atomic="false">

@@ -1,13 +1,16 @@
 // Which cave the player has chosen, the wait for a wild one, and the address that names it.
 import router
 import worker
-import ./caves/catalog { levels }
+import ./caves/catalog { Level, levels }
 import ./link { address, write_rains }
 import ./place { Place, find_place }
 import ./play
 import ./session
 import ./wild/maker { make }
 import ./wild/name { Name, read_id }
+
+// A cave has ten seconds to open, and a slow phone may need most of those to make it.
+const longest_download = 2s
 
 pub var place = first_place()
 
@@ -47,15 +50,30 @@ pub fn go_to(chosen: Place) {
   }
 }
 
+// Offline or on a weak signal, the worker may never come.
+fn load_worker() -> Bool {
+  await race(
+    () => await worker.run(() => true) else false,
+    () => {
+      await sleep(longest_download)
+      false
+    },
+  )
+}
+
+// Only the download is timed, so that a worker that's slow to make a cave isn't given up on.
+fn make_somewhere(name: Name) -> Level {
+  if not await load_worker() { return make(name) }
+  await worker.run(() => make(name)) else make(name)
+}
+
 // A later choice stops this, so a cave that's no longer wanted is never entered.
 task make_wild_cave {
   run while @is_waiting
   restart on @place
 
   :wild(name) = @place else return
-
-  // A page that has gone offline may not be able to load a worker.
-  play.enter(await worker.run(() => make(name)) else make(name))
+  play.enter(await make_somewhere(name))
   if not @link_rains.is_empty() { session.show_link(@link_rains) }
 }
 
