@@ -1,6 +1,10 @@
 // The spoken description of the picture.
 import test_tabs { css }
+import ./caves/choices { each_level }
+import ./caves/model { Model }
 import ./driver { open_page, rain_on }
+import ./picture/scene { Scene }
+import ./shapes/geometry { Point }
 
 test "the description names the river once, and ends with the bats' way out" with test_tabs {
   tab = open_page()
@@ -11,4 +15,68 @@ test "the description names the river once, and ends with the bats' way out" wit
   expect tab.name_of(picture).ends_with(". The bats' way out passes D, C, A and B.")
   rain_on(tab, [1, 1, 1])
   expect tab.name_of(picture).ends_with(". The bats are shut in.")
+}
+
+// The stones whose gaps a line goes through, in order, by the plain model.
+fn stones_on(line: [Point], model: Model) -> List<Text> {
+  stones = model.legend.filter(words => words[1] == "drips").map(words => {
+    (copy words[0], model.find(words[0][0]).0, model.gap(words[0][0]))
+  })
+
+  var names = List<Text>()
+  for point in line {
+    for (name, x, gap) in stones {
+      is_in_gap = point.x.floor() == F64(x) and gap.any(y => point.y.floor() == F64(y))
+      if is_in_gap and not names.has(name) { names.push(name) }
+    }
+  }
+
+  names
+}
+
+// The stones that the description's last sentence names, or none if it says that there's no way.
+fn stones_told(description: Str) -> List<Text>? {
+  if description.ends_with(". The bats are shut in.") { return none }
+  told = description.cut_text(". The bats' way out passes ").1?.strip_suffix(".")
+    else panic("the description leaves out the bats")
+  if told == "no stone" { return [] }
+  (earlier, last) = told.cut_text(" and ")
+  names = earlier.split_text(", ").list().map(name => "{name}")
+  expect names.size == 1 or last is not none
+  if last is some(name) { names + ["{name}"] } else { names }
+}
+
+test "in every position, the description has the way that's drawn, and names no place twice over" {
+  set_time_limit(300s)
+  level = each_level(4)
+  var positions: List<(Game, Model)> = [(Game(level.cave), Model(level.id))]
+  var seen = Set<List<Size>>()
+  while positions.pop() is some((game, model)) {
+    description = describe(game)
+    told = stones_told(description)
+    expect told == match Scene(game).colony {
+      :free(line) | :swarming(line) => some(stones_on(line, model))
+      :shut_in(_) => none
+    }
+
+    for sentence in description.split_text(". ") {
+      (before, after) = sentence.cut_text(", then to ")
+      if after is some(second) { expect not before.ends_with(" to {second}") }
+      expect not sentence.contains("the river and the river")
+    }
+
+    if model.outcome() != :growing { continue }
+    for crack in 0..model.crack_count() {
+      var next = copy game, next_model = copy model
+      next.rain(crack)
+      next_model.rain(crack)
+
+      // The bats are never shut in by stones that the player wasn't told of.
+      if next_model.outcome() == :bats_shut_in {
+        expect (told else []).any(name => next_model.gap(name[0]) != model.gap(name[0]))
+      }
+
+      if seen.add(next.deposits) { positions.push((next, next_model)) }
+    }
+  }
 }
