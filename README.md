@@ -29,6 +29,7 @@ slow/every_wild_cave.sh checks every wild cave, in a few minutes. Run it after c
 - **A Hint chooses the cloud that it names,** or none. If it wasn't a finger that asked, that choice goes when the hint does.
 - **A forecast that would shut the bats in says so** in the news, and over its cloud, clear of all grains and numbers.
 - **In a narrow window, a hint, a Restart's offer or "The bats are shut in" is repeated along the picture's foot,** for as long as it stands. Of two, the newer shows. It moves nothing, and covers no cloud, spike's number or button. A screen reader hears it from the news alone, and only what's new there.
+- **The spoken description ends with the bats' way out,** as in "The bats' way out passes D, C, A and B." Those are the stones that the drawn way passes between spike and mound, in order from the roost. It may pass "no stone", and with no way it's "The bats are shut in."
 - **A win never scrolls the page.** In a small window its news and Next cave are a bar along the foot, clear of the cave's mouth, and what's under the bar can be scrolled out. Enter goes on to the next cave.
 - **With reduced motion a rain is over at once,** and its notes sound as one chord, with the power of a single note. Undo, a reload and another tab's rains are silent.
 - **Tabs in one cave share one game.** Each shows what the others play. A link's game joins in once it's rained on.
@@ -92,6 +93,7 @@ These hold for any cave, wild or not, and any rains. The claims refer to the rul
 **Bats, winning and hints**
 
 - A passage that's found is open and unbroken from roost to mouth. If none is found, there is none.
+- The stones listed for a passage are just those that it passes between spike and mound, and however the others grow, they can't shut the bats in. The list's order, and that the description and the picture use the same passage, are only tested.
 - A forecast warns exactly when that rain would leave the bats no passage.
 - A game is won exactly when every golden column is whole and there's a passage. The count of golden columns so far, as in "2 of 3", is only tested.
 - The solver, which gives the hints, finds a win whenever there is one, and in the fewest rains.
@@ -125,7 +127,7 @@ These hold for any cave, wild or not, and any rains. The claims refer to the rul
 In this list, "every cave" is the twelve and at least the first wild cave of each depth. The slow script checks the walls, channels and numbers of all the wild caves.
 
 - That each of the twelve can be won, and that its par is the fewest rains. Their stars and "It can't be done sooner" rest on that. Two searches check all twelve: the proved solver, and one that plays a second, plain version of the rules.
-- That the game agrees with that plain version in every position that a player can reach, in all twelve caves and the first four of each depth. This checks reading the maps, and that the bats' passage is a shortest one.
+- That the game agrees with that plain version in every position that a player can reach, in all twelve caves and the first four of each depth. This checks reading the maps, that the bats' passage is a shortest one, and that the description names the stones on the line that's drawn.
 - That the page's game is the replay of its saved rains, whichever tab saved them, unless it came by a link and hasn't been rained on. Only session.stet can change the game, and its claims are tested after each event of every page test. In two caves, the figures and the storage are compared with the plain version after each step of random play, in one tab and in two.
 - That a name always gives the same wild cave. Making one uses only whole numbers, and no clock or storage. A test compares all 2,997 with recorded digests, and the slow script does so in JavaScript too.
 - That a wild cave has its depth's tiers, cracks and golden spikes, that the bats matter, and that no crack wins alone. That its channels don't cross or run under another spike's tag, and that its tags are clear. The gate tries each depth's first fifty, and the slow script tries them all.

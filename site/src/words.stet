@@ -56,7 +56,16 @@ pub fn describe(game: Game) -> Text {
 
   for at in 0..game.cave.junctions.size { sentences.push(describe_junction(game, at)) }
 
+  sentences.push(describe_way_out(game))
   sentences.join(" ")
+}
+
+fn describe_way_out(game: Game) -> Text {
+  passage = game.passage() else return "{shut_in}."
+  names = game.stones_passed(passage).map(at => place(game, at))
+  last = names.last() else return "The bats' way out passes no stone."
+  earlier = if names.size == 1 { "" } else { "{names[..names.size - 1].join(", ")} and " }
+  "The bats' way out passes {earlier}{last}."
 }
 
 fn describe_junction(game: Game, at: Int) -> Text {
@@ -65,7 +74,8 @@ fn describe_junction(game: Game, at: Int) -> Text {
   (first, second) = (place(game, junction.first), place(game, junction.second))
   if junction.feature is :fork(_) { return "{name} forks to {first} and {second}." }
   if game.units_needed(at) == 0 { return "{name} is a column, and leads to {second}." }
-  "{name} needs {game.units_needed(at)}, and leads to {first}, then to {second}."
+  later = if junction.first == junction.second { "" } else { ", then to {second}" }
+  "{name} needs {game.units_needed(at)}, and leads to {first}{later}."
 }
 
 fn place(game: Game, number: Int) -> Text { game.cave.junctions.get(number)?.name else "the river" }

@@ -4,6 +4,8 @@ import ./caves/choices { each_level }
 import ./caves/model { Model }
 import ./driver { open_page, rain_on }
 import ./picture/scene { Scene }
+import ./rules/samples { sample_survey }
+import ./rules/survey { read_cave }
 import ./shapes/geometry { Point }
 
 test "the description names the river once, and ends with the bats' way out" with test_tabs {
@@ -15,6 +17,13 @@ test "the description names the river once, and ends with the bats' way out" wit
   expect tab.name_of(picture).ends_with(". The bats' way out passes D, C, A and B.")
   rain_on(tab, [1, 1, 1])
   expect tab.name_of(picture).ends_with(". The bats are shut in.")
+}
+
+test "the description says when the way passes no stone, and joins two with no comma" {
+  // The roost is moved along its row, which has C in its fourth cell and D in its seventh.
+  (row, passed) = each(("#*.......#", "no stone"), ("#......*.#", "D and C"))
+  game = Game(read_cave(sample_survey.replace("#...*....#", row)))
+  expect describe(game).ends_with(". The bats' way out passes {passed}.")
 }
 
 // The stones whose gaps a line goes through, in order, by the plain model.

@@ -69,6 +69,11 @@ pub fn Junction.is_marked(self) -> Bool {
   @feature is :formation(formation) and formation.is_marked
 }
 
+// Whether a cell is in line with this spike and its mound, between the roof and the floor.
+pub fn Junction.spans(self, cell: Cell) -> Bool {
+  @feature is :formation(stone) and cell.x == stone.x and stone.top <= cell.y < stone.floor()
+}
+
 // `hollow` has every cell that isn't bedrock. Junctions are numbered by their place in the list,
 // and the number after the last stands for the river, which is the cave's drain.
 pub data Cave {

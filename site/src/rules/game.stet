@@ -157,6 +157,31 @@ pub fn Game.passage(self) -> List<Cell>? {
   bats.find_passage(@open_cells(), @cave.roost, @cave.mouth)
 }
 
+// The stones that a way out passes between spike and mound, in the order that it comes to them.
+pub fn Game.stones_passed(self, route: [Cell]) -> List<Int> {
+  claim every at: Int {
+    result.has(at) == (any cell in route { @cave.junctions.get(at)?.spans(cell) == true })
+  }
+
+  // However the other stones grow, they can't shut the bats in.
+  claim every later: List<Int> {
+    if laws.is_way_out(route, @cave, @deposits)
+        and later.size == @deposits.size
+        and (every at in result { later.get(at) == @deposits.get(at) }) {
+      laws.can_leave(@cave, later)
+    }
+  }
+
+  var passed = List<Int>()
+  for cell in route {
+    for at, junction in @cave.junctions {
+      if junction.spans(cell) and not passed.has(at) { passed.push(at) }
+    }
+  }
+
+  passed
+}
+
 pub fn Game.outcome(self) -> Outcome {
   claim (result == :bats_shut_in) == not laws.can_leave(@cave, @deposits)
   claim (result == :won) == laws.is_won(@cave, @deposits)
