@@ -30,7 +30,7 @@ slow/every_wild_cave.sh checks every wild cave, in a few minutes. Run it after c
 - **A forecast that would shut the bats in says so** in the news, and over its cloud, clear of all grains and numbers.
 - **In a narrow window, a hint, a Restart's offer or "The bats are shut in" is repeated along the picture's foot,** for as long as it stands. Of two, the newer shows. It moves nothing, and covers no cloud, spike's number or button. A screen reader hears it from the news alone, and only what's new there.
 - **The spoken description ends with the bats' way out,** as in "The bats' way out passes D, C, A and B." Those are the stones that the drawn way passes between spike and mound, in order from the roost. It may pass "no stone", and with no way it's "The bats are shut in."
-- **A win never scrolls the page.** In a small window its news and Next cave are a bar along the foot, clear of the cave's mouth, and what's under the bar can be scrolled out. Enter goes on to the next cave.
+- **A win never scrolls the page.** In a small window its news and Next cave are a bar along the foot, clear of the cave's mouth, and what's under the bar can be scrolled out. Enter goes on to the next cave. If Caves or How to play was open when the win came, it keeps the focus until it closes, and Next cave then gets it.
 - **With reduced motion a rain is over at once,** and its notes sound as one chord, with the power of a single note. Undo, a reload and another tab's rains are silent.
 - **Tabs in one cave share one game.** Each shows what the others play. A link's game joins in once it's rained on.
 - **A saved record below the par is ignored,** until a real win replaces it.
@@ -143,6 +143,7 @@ In this list, "every cave" is the twelve and at least the first wild cave of eac
 - Where the warning about the bats goes, for every crack that can give one, in every cave and four windows.
 - That a hint, an offer and the bats' being shut in are in sight, and move and cover nothing, in every cave at 360 by 640, 375 by 667 and 390 by 664. A script that follows the page's live regions hears each once, but no real screen reader has been tried.
 - That a win moves nothing and is in sight, in four caves and seven windows, at the top of the page, partway down and at its foot.
+- The focus after a win behind either dialog, by each way of opening and closing it.
 - That a cave is in sight when it's entered in a small window, and that every canvas is painted again after the browser resets its graphics.
 - Which notes a rain plays, that a chord has the same ones through a winning game of every cave, and how loud it is. The tests listen before the browser's audio, and nobody has checked it by ear.
 

@@ -97,7 +97,7 @@ view Page() {
     } else {
       <Stage/>
       <Headline/>
-      <Panel/>
+      <Panel is_behind_dialog={@shows_help or @is_choosing}/>
     }
     if @shows_help { <Help on.close={@shows_help = false}/> }
     if @is_choosing { <Chooser on.close={@is_choosing = false}/> }

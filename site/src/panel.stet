@@ -6,9 +6,9 @@ import ./session
 import ./travel
 import ./words
 
-pub view Panel() {
+pub view Panel(is_behind_dialog: Bool) {
   <section class="panel" aria-label="Progress">
-    <News/>
+    <News is_behind_dialog={is_behind_dialog}/>
     <Controls/>
     <Goals/>
     <Ledger/>
@@ -40,7 +40,7 @@ fn commentary() -> List<Text> {
 
 // A screen reader hears only the parts that are new, so a forecast doesn't repeat a hint or an
 // offer.
-view News() {
+view News(is_behind_dialog: Bool) {
   <div class="news {play.outcome.name}">
     <div role="status" aria-atomic="false">
       match play.outcome {
@@ -63,17 +63,26 @@ view News() {
         }
       }
     </div>
-    if play.outcome == :won { <Onward/> }
+    if play.outcome == :won { <Onward is_behind_dialog={is_behind_dialog}/> }
   </div>
 }
 
-view Onward() {
+// Nothing behind a dialog can take the focus, so Next cave takes it when it's first within reach.
+view Onward(is_behind_dialog: Bool) {
+  var has_been_in_reach = not is_behind_dialog
+
+  task wait_for_dialog {
+    run while not is_behind_dialog
+
+    @has_been_in_reach = true
+  }
+
   <div class="onward">
     if travel.place == :numbered(levels.size - 1) {
       won = levels.count(level => session.progress.record_in(level) is not none)
       <p class="gold">"You've won {won} of {levels.size}."</p>
     }
-    <button class="primary" autofocus on.click={travel.go_to(travel.place.next())}>
+    <button class="primary" autofocus={@has_been_in_reach} on.click={travel.go_to(travel.place.next())}>
       "Next cave"
     </button>
   </div>
