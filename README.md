@@ -24,7 +24,7 @@ slow/every_wild_cave.sh checks every wild cave, in a few minutes. Run it after c
 
 ## How the page plays
 
-- **Undo takes back a Restart,** and saves all the rains that it brings back, with a falling one as ended. A Restart with no rains to drop changes nothing. The offer stands through hints and forecasts, and ends when this cave's rains change in any tab, when a cave is entered, or at a reload. If Undo finds rains that this tab hadn't heard of yet, it shows them and changes nothing.
+- **Undo takes back a Restart,** and saves all the rains that it brings back, with a falling one as ended. A Restart with no rains to drop changes nothing. The offer stands through hints and forecasts, and ends when this cave's rains change in any tab, when a cave is entered, or at a reload. If Undo finds rains that this tab hadn't heard of yet, it shows them and changes nothing. In a link's game it only brings back what was shown.
 - **A finger's first tap chooses a cloud,** and its forecast stays. A tap on the chosen cloud rains, even during another rain, and it stays chosen. No forecast shows while a rain falls, so until that ends the chosen cloud only shines. A tap elsewhere on the picture, or entering a cave, leaves none chosen. A mouse, a pen and the keys rain at one press.
 - **A Hint chooses the cloud that it names,** or none. If it wasn't a finger that asked, that choice goes when the hint does.
 - **A forecast that would shut the bats in says so** in the news, and over its cloud, clear of all grains and numbers.
@@ -105,7 +105,7 @@ These hold for any cave, wild or not, and any rains. The claims refer to the rul
 - A rain is refused only when the game has ended. Undo takes back just the last rain, even one that's falling, and Restart takes back all.
 - Undo straight after Restart gives back just the game that was on the page, even if Restart was pressed twice. In the player's own game, if another tab has since saved a game with rains in that cave, Undo shows that game and changes nothing that's saved. A new rain, or entering a cave, ends the chance to undo a Restart.
 - Entering a cave gives the game of its saved rains, and changes no rains or record.
-- Saving a game and coming back to it gives the same game. If its saved rains are damaged but readable, they're played up to the first that can't be.
+- Saving the player's own game and coming back to it gives the same game. If its saved rains are damaged but readable, they're played up to the first that can't be.
 - A save replaces that cave's rains, and changes no other cave's rains or record.
 - Only rains that win set a record, which is the better of the old and new results. All but the last of those rains may have come by a link. A saved record that beats the par is damage, so it's ignored until a real win replaces it.
 
@@ -161,4 +161,4 @@ Indexes, sums and crack numbers that the compiler can't prove safe are checked a
 | attempt.stet, progress.stet, place.stet, link.stet | The rules of playing, saving, going on and links, with no vars or views |
 | session.stet, play.stet, travel.stet | The page's state. The views are beside them |
 
-The page uses Stet's look, icons, dialog and shortcuts. It leaves out extra/undo, because the saved list of rains is already a history, and one that outlasts a reload. It leaves out toasts and tooltips too, since a hint or a forecast should stay in view without covering the cave, and a Restart's offer, a win or a link that has to be copied by hand shouldn't time out. The wild list is a list of buttons in one fixed order, so it isn't an extra/data_table, and the depths aren't tabs, since they share one list. The warning over a cloud isn't a widgets/floating panel, which would flip onto the numbers where the sky is low.
+The page uses Stet's look, icons, dialog and shortcuts. It leaves out extra/undo, because the saved list of rains is already a history, and one that outlasts a reload. It leaves out toasts and tooltips too, since a hint or a forecast should stay in view without covering the chambers or the buttons, and a Restart's offer, a win or a link that has to be copied by hand shouldn't time out. The wild list is a list of buttons in one fixed order, so it isn't an extra/data_table, and the depths aren't tabs, since they share one list. The warning over a cloud isn't a widgets/floating panel, which would flip onto the numbers where the sky is low.
