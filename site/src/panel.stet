@@ -82,7 +82,11 @@ view Onward(is_behind_dialog: Bool) {
       won = levels.count(level => session.progress.record_in(level) is not none)
       <p class="gold">"You've won {won} of {levels.size}."</p>
     }
-    <button class="primary" autofocus={@has_been_in_reach} on.click={travel.go_to(travel.place.next())}>
+    <button
+      class="primary"
+      autofocus={@has_been_in_reach}
+      on.click={travel.go_to(travel.place.next())}
+    >
       "Next cave"
     </button>
   </div>
