@@ -65,6 +65,9 @@ The page makes a wild cave from a depth and a number from 1 to 999, as in "Deep 
 
 ## Limits
 
+- The page works only when it's served from a site's top, and not from a folder.
+- Shortcuts go by the character that's typed, so a Russian layout loses U, and a French one needs Shift for digits.
+- On a phone that's on its side, the strip along the picture's foot can be below the window's edge.
 - If any part of the saved text can't be read, every cave starts afresh, and that text is kept under "progress.unread".
 - If a save fails and another tab then saves, the first tab says that it couldn't save, and what it plays is lost at a reload.
 - A frozen tab sees only what's saved when it wakes. So its offer to undo a Restart outlasts rains that another tab played and then took back.
