@@ -1,7 +1,10 @@
 // Helpers for the page's tests.
+import json
 import test_tabs { BoundingBox, BrowserTab, TestColor, css, open_blank_tab, wait }
 import ./caves/catalog { Level }
+import ./caves/model { play_model }
 import ./place { find_place }
+import ./progress { Progress }
 
 // Opens the page at a low frame rate, which makes long waits cheap.
 pub fn open_page(
@@ -14,6 +17,13 @@ pub fn open_page(
   tab.set_frame_rate(4)
   tab.visit(address)
   wait(1s)
+  tab
+}
+
+// Opens the page on a touch screen of 360 by 640.
+pub fn open_phone(address: Str = "/", browser: Str = "tab") -> BrowserTab {
+  tab = open_page(has_touch_screen: true, address: address, browser: browser)
+  tab.resize(360, 640)
   tab
 }
 
@@ -49,7 +59,23 @@ pub fn rain_on(tab: BrowserTab, cracks: [Int]) {
 // The golden columns, the bats' way, the years, the par, and the ledger's three figures.
 pub fn figures(tab: BrowserTab) -> Text { tab.texts(css(".panel dd")).join(" | ") }
 
+// What `figures` should give after these rains, by the plain model.
+pub fn figures_after(level: Level, moves: [Int]) -> Text {
+  model = play_model(level.id, moves)
+  [
+    "{model.goals().count(is_column => is_column)} of {model.goals().size}",
+    if model.outcome() == :bats_shut_in { "Closed" } else { "Open" },
+    (moves.size * 1000).with_commas(),
+    (level.par * 1000).with_commas(),
+    "{model.kept + model.drained} | {model.kept} | {model.drained}",
+  ].join(" | ")
+}
+
 pub fn news(tab: BrowserTab) -> Text { tab.texts(css(".news [role=status]")).join("") }
+
+pub fn saved_by(tab: BrowserTab) -> Progress {
+  json.decode<Progress>(tab.stored(:local, "progress") else "\{}")
+}
 
 pub fn choose_cave(tab: BrowserTab, number: Int) {
   tab.click("Caves")

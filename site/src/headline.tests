@@ -2,7 +2,7 @@
 import test_tabs { BoundingBox, BrowserTab, css, wait }
 import ./caves/choices { each_level }
 import ./driver {
-  choose_cave, choose_level, cloud, figures, find_in_sight, is_in_sight, news, open_page,
+  choose_cave, choose_level, cloud, figures, find_in_sight, is_in_sight, news, open_phone,
 }
 import ./rules/cave { Cave }
 import ./rules/game { Game }
@@ -16,7 +16,7 @@ const phones = [(360, 640), (375, 667), (390, 664)]
 
 test "on a phone, Hint and Restart answer in sight, and the clouds and buttons stay put" {
   (width, height) = phones[each(0..phones.size)]
-  tab = open_page(has_touch_screen: true)
+  tab = open_phone()
   tab.resize(width, height)
   choose_cave(tab, 4)
   for _ in 0..2 { tab.tap(cloud(3)) }
@@ -35,8 +35,7 @@ test "on a phone, Hint and Restart answer in sight, and the clouds and buttons s
 }
 
 test "on a phone, a link's lost game says so in sight" {
-  tab = open_page(has_touch_screen: true, address: "/?wild=abyss-999&rains=1444")
-  tab.resize(360, 640)
+  tab = open_phone(address: "/?wild=abyss-999&rains=1444")
   expect find_in_sight(tab, "The bats are shut in", 360, 640) is not none
 }
 
@@ -69,7 +68,7 @@ fn expect_answer(tab: BrowserTab, cave: Cave, window: (Int, Int), key: Str, open
 
 test "in every cave on every phone, the newest answer is in sight, and moves and covers nothing" {
   set_time_limit(300s)
-  (level, tab) = (each_level(1), open_page(has_touch_screen: true))
+  (level, tab) = (each_level(1), open_phone())
   tab.set_reduced_motion(true)
   choose_level(tab, level)
 
@@ -102,8 +101,7 @@ test "in every cave on every phone, the newest answer is in sight, and moves and
 }
 
 test "a headline goes with its news, stays through a forecast, and isn't in a wide window" {
-  tab = open_page(has_touch_screen: true)
-  tab.resize(360, 640)
+  tab = open_phone()
   headline = css(".headline")
   expect not tab.is_visible(headline)
   tab.tap("Hint")
@@ -118,7 +116,7 @@ test "a headline goes with its news, stays through a forecast, and isn't in a wi
 }
 
 test "a hint stays in sight when a notice pushes the picture's foot out of the window" {
-  tab = open_page(has_touch_screen: true, address: "/?wild=deep-0")
+  tab = open_phone(address: "/?wild=deep-0")
   tab.resize(390, 640)
   tab.press("h")
   expect not is_in_sight(tab, css("#cave"), 390, 640)

@@ -1,13 +1,13 @@
 // Opening a link that has rains.
-import json
 import random
 import test_tabs { BrowserTab, css, wait }
 import ./caves/model { play_model }
 import ./driver {
-  ask_for_wild, choose_cave, choose_wild, cloud, copy_by, figures, find_in_sight, follow_link,
-  heading, is_in_sight, news, open_page, rain_on, years,
+  ask_for_wild, choose_cave, choose_wild, cloud, copy_by, figures, figures_after, find_in_sight,
+  follow_link, heading, is_in_sight, news, open_page, open_phone, rain_on, saved_by, years,
 }
 import ./progress { Progress }
+import ./wild/maker { make }
 
 with test_tabs
 
@@ -15,10 +15,6 @@ const came_by_link = "This game came by a link."
 const bad_rains = "That link's rains can't be played."
 
 const warned = "{came_by_link} Your own game is in Caves. A rain replaces it."
-
-fn saved_by(tab: BrowserTab) -> Progress {
-  json.decode<Progress>(tab.stored(:local, "progress") else "\{}")
-}
 
 fn notices(tab: BrowserTab) -> Text { tab.texts(css("header [role=alert]")).join(" | ") }
 
@@ -50,8 +46,7 @@ test "a link shows its game at once, to play on from, and a reload keeps what wa
 
 test "on a phone, a lost game is all in sight, and Undo takes back its rains one at a time" {
   set_time_limit(120s)
-  tab = open_page(has_touch_screen: true, address: "/?wild=abyss-999&rains=1444")
-  tab.resize(360, 640)
+  tab = open_phone(address: "/?wild=abyss-999&rains=1444")
   expect tab.is_visible("The bats are shut in") and notices(tab) == came_by_link
   expect figures(tab) == "2 of 4 | Closed | 4,000 | 11,000 | 11 | 9 | 2"
   for target in ["Copy link", "Copy game", css(".linked"), css("#cave")] {
@@ -290,7 +285,7 @@ test "on a phone, no notice of a link moves the clouds when a rain ends it" {
 test "whatever is done with a link's game short of a rain, it's shown and addressed but not saved" {
   set_time_limit(300s)
   (seed, rains) = each((0, "11112"), (1, "22"), (2, "313"))
-  other = open_with_own_game()
+  (level, other) = (make(Name(:shallow, 7)), open_with_own_game())
   follow_link(other, "/?wild=shallow-7")
   before = saved_by(other)
   tab = open_page(address: "/?wild=shallow-7&rains={rains}")
@@ -316,10 +311,8 @@ test "whatever is done with a link's game short of a rain, it's shown and addres
     }
 
     wait(250ms)
-    model = play_model("shallow-7", shown)
     expect saved_by(tab) == before and years(other) == "2,000"
-    expect years(tab) == (1000 * shown.size).with_commas()
-    expect figures(tab).ends_with("| {model.kept} | {model.drained}")
+    expect figures(tab) == figures_after(level, shown)
     expect notices(tab) == if shown == [2, 0] { came_by_link } else { warned }
     expect tab.address()
       == "/?wild=shallow-7" + if shown.is_empty() { "" } else { "&rains={write_rains(shown)}" }

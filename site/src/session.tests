@@ -1,9 +1,7 @@
-import json
 import random
 import test_tabs { BrowserTab, wait }
-import ./caves/catalog { Level }
 import ./caves/model { play_model }
-import ./driver { choose_cave, cloud, figures, news, open_page, rain_on }
+import ./driver { choose_cave, figures, figures_after, news, open_page, rain_on, saved_by }
 
 with test_tabs
 
@@ -77,21 +75,6 @@ fn carry_out(tab: BrowserTab, step: Step) {
     :wait_a_moment => wait(500ms)
     :wait_out_the_rain => wait(6s)
   }
-}
-
-fn figures_after(level: Level, moves: [Int]) -> Text {
-  model = play_model(level.id, moves)
-  [
-    "{model.goals().count(is_column => is_column)} of {model.goals().size}",
-    if model.outcome() == :bats_shut_in { "Closed" } else { "Open" },
-    (moves.size * 1000).with_commas(),
-    (level.par * 1000).with_commas(),
-    "{model.kept + model.drained} | {model.kept} | {model.drained}",
-  ].join(" | ")
-}
-
-fn saved_by(tab: BrowserTab) -> Progress {
-  json.decode<Progress>(tab.stored(:local, "progress") else "\{}")
 }
 
 fn expect_saved(tab: BrowserTab, notes: Notebook) {

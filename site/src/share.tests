@@ -2,7 +2,7 @@
 import test_tabs { BrowserTab, css, wait }
 import ./driver {
   choose_cave, choose_wild, cloud, copy_by, figures, follow_hints, heading, is_in_sight, news,
-  open_page, rain_on, years,
+  open_page, open_phone, rain_on, years,
 }
 
 with test_tabs
@@ -27,9 +27,7 @@ test "a copied link opens the same cave for a friend, on a phone and on another 
   tab.close()
   wait(50h)
 
-  phone =
-    open_page(has_touch_screen: true, address: "/?{link.cut('?').1 else ""}", browser: "phone")
-  phone.resize(360, 640)
+  phone = open_phone(address: "/?{link.cut('?').1 else ""}", browser: "phone")
   expect heading(phone) == "Wild cave | Abyss 999" and years(phone) == "0"
   expect (description(phone), figures(phone)) == (untouched, at_first)
   expect not phone.overflows_horizontally(css("html"))

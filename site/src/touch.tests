@@ -1,19 +1,14 @@
 // Playing with a finger.
 import random
 import test_tabs { BrowserTab, css, wait }
+import ./caves/catalog { levels }
 import ./caves/model { play_model }
 import ./driver {
-  choose_cave, cloud, color_in_cave, figures, is_in_sight, news, open_page, rain_on,
-  warning_in_picture,
+  choose_cave, cloud, color_in_cave, figures, figures_after, is_in_sight, news, open_page,
+  open_phone, rain_on, warning_in_picture,
 }
 
 with test_tabs
-
-fn open_phone() -> BrowserTab {
-  tab = open_page(has_touch_screen: true)
-  tab.resize(360, 640)
-  tab
-}
 
 // Taps each of these clouds in turn, and waits for any rain to end.
 fn tap_on(tab: BrowserTab, cracks: [Int]) {
@@ -202,11 +197,7 @@ test "whatever a finger, a mouse and the keys do, a tap rains only on the chosen
     make_gesture(tab, gesture)
     wait(500ms)
     notes.note(gesture, news(tab))
-    model = play_model("first-drip", notes.moves)
-    years = (notes.moves.size * 1000).with_commas()
-    expect figures(tab).ends_with(
-      "| {years} | 3,000 | {model.kept + model.drained} | {model.kept} | {model.drained}"
-    )
+    expect figures(tab) == figures_after(levels[0], notes.moves)
 
     if gesture is :tap(crack) and notes.is_growing() {
       would_shut = play_model("first-drip", notes.moves + [crack - 1]).outcome() == :bats_shut_in

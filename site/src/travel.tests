@@ -1,18 +1,14 @@
 // Links, the address, the wait for a wild cave, and Next cave.
-import json
 import test_tabs { BrowserTab, css, wait }
 import ./driver {
-  choose_cave, figures, follow_hints, follow_link, heading, news, open_page, rain_on, years,
+  choose_cave, figures, follow_hints, follow_link, heading, news, open_page, rain_on, saved_by,
+  years,
 }
 import ./progress { Progress }
 
 with test_tabs
 
 const bad_link = "That link doesn't lead to a cave."
-
-fn saved_by(tab: BrowserTab) -> Progress {
-  json.decode<Progress>(tab.stored(:local, "progress") else "\{}")
-}
 
 fn win(tab: BrowserTab, name: Name) {
   follow_link(tab, "/?wild={name.id()}")
