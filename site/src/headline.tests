@@ -1,12 +1,11 @@
 // A hint, a Restart's offer and the bats' being shut in, on a phone.
 import test_tabs { BoundingBox, BrowserTab, css, wait }
 import ./caves/choices { each_level }
+import ./caves/walk { find_burial }
 import ./driver {
   choose_cave, choose_level, cloud, figures, find_in_sight, is_in_sight, news, open_phone,
 }
 import ./rules/cave { Cave }
-import ./rules/game { Game }
-import ./rules/samples { find_burial }
 import ./shapes/frame { fit }
 import ./shapes/labels { tag_of }
 
@@ -74,7 +73,7 @@ test "in every cave on every phone, the newest answer is in sight, and moves and
 
   // A mouse that's left over a cloud would add its forecast to the news.
   tab.hover(css("h1"))
-  burial = find_burial(Game(level.cave)).moves.map(crack => "{crack + 1}")
+  burial = find_burial(level.cave).moves.map(crack => "{crack + 1}")
   for key in burial { tab.press(key) }
   for (width, height) in phones {
     tab.resize(width, height)

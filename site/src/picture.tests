@@ -3,11 +3,11 @@ import test_tabs { wait }
 import ./caves/catalog { levels }
 import ./caves/choices { each_level }
 import ./caves/model { Model, play_model }
+import ./caves/walk { find_burial }
 import ./driver { cloud }
 import ./rules/bats
 import ./rules/cave { Cell }
 import ./rules/game { Game }
-import ./rules/samples { find_burial }
 import ./rules/solver { solve }
 import ./shapes/channels { lay_out }
 import ./shapes/geometry { along }
@@ -71,8 +71,7 @@ test "in every cave, the stones, their tags and the bats' way follow a whole win
 test "in every cave, when the bats are shut in, their way goes and just their cells turn red" {
   set_time_limit(300s)
   level = each_level(1)
-  start = Game(level.cave)
-  game = find_burial(start)
+  game = find_burial(level.cave)
   sight = Sight(level)
   sight.rain(game.moves)
   reached = bats.steps_from(game.cave.roost, game.open_cells())
@@ -83,7 +82,7 @@ test "in every cave, when the bats are shut in, their way goes and just their ce
     expect (cell, sight.is_red(cell)) == (cell, reached.has(cell))
   }
 
-  expect_way(sight, [game.cave.roost], start.passage() else [])
+  expect_way(sight, [game.cave.roost], Game(level.cave).passage() else [])
 }
 
 // What the plain model drains in the last of these rains.

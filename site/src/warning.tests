@@ -1,7 +1,8 @@
 // The warning in the picture, for a forecast that would shut the bats in.
-import test_tabs { BoundingBox, BrowserTab, css, wait }
+import test_tabs { BrowserTab, css, wait }
+import ./caves/catalog { Level }
 import ./caves/choices { each_level }
-import ./caves/model { Model }
+import ./caves/walk { Pair, walk_from }
 import ./driver { choose_level, cloud, is_inside, open_page, warning_in_picture }
 import ./rules/cave { Cave }
 import ./shapes/frame { fit }
@@ -9,31 +10,18 @@ import ./shapes/geometry { Point }
 
 with test_tabs
 
-// The cracks whose rains would shut the bats in, by the plain model.
-fn deadly_cracks(model: Model) -> List<Int> {
-  List.filled_by(model.crack_count(), crack => crack).filter(crack => {
-    var next = copy model
-    next.rain(crack)
-    next.outcome() == :bats_shut_in
-  })
-}
-
-// For each crack that can ever shut the bats in, a game where it would and which others would too.
-fn brinks(id: Str) -> List<(List<Int>, List<Int>)> {
-  start = Model(id)
-  var queue = Deque<(List<Int>, Model)>(), seen = Set.of([start.rows])
-  var found = List<(List<Int>, List<Int>)>(), covered = Set<Int>()
-  queue.push_back(([], start))
-  while covered.size < start.crack_count() and queue.pop_front() is some((moves, model)) {
-    if model.outcome() != :growing { continue }
-    deadly = deadly_cracks(model)
-    if deadly.any(crack => not covered.has(crack)) { found.push((moves, deadly)) }
+// For each crack that can ever shut the bats in, a game where it would and which others would too,
+// by the plain model.
+fn brinks(level: Level) -> List<(List<Int>, List<Int>)> {
+  start = Pair(level)
+  cracks = List.filled_by(start.model.crack_count(), crack => crack)
+  var walk = walk_from(start), found = List<(List<Int>, List<Int>)>(), covered = Set<Int>()
+  while covered.size < cracks.size and walk.next() is some(here) {
+    if here.model.outcome() != :growing { continue }
+    onward = walk.go_on_from(here)
+    deadly = cracks.filter(crack => onward[crack].model.outcome() == :bats_shut_in)
+    if deadly.any(crack => not covered.has(crack)) { found.push((here.game.moves, deadly)) }
     for crack in deadly { _ = covered.add(crack) }
-    for crack in 0..model.crack_count() {
-      var next = copy model
-      next.rain(crack)
-      if seen.add(next.rows) { queue.push_back((moves + [crack], next)) }
-    }
   }
 
   found
@@ -59,7 +47,7 @@ test "in every cave, just the deadly clouds warn, close by and clear of all grai
 
   // A resize mustn't slide a cloud out from under the mouse, which would end its forecast.
   tab.hover(css("h1"))
-  games = brinks(level.id)
+  games = brinks(level)
   expect not games.is_empty()
   for (moves, deadly) in games {
     tab.press("r")

@@ -2,6 +2,7 @@
 import test_tabs { css }
 import ./caves/choices { each_level }
 import ./caves/model { Model }
+import ./caves/walk { Pair, walk_from }
 import ./driver { open_page, rain_on }
 import ./picture/scene { Scene }
 import ./rules/samples { sample_survey }
@@ -57,10 +58,9 @@ fn stones_told(description: Str) -> List<Text>? {
 
 test "in every position, the description has the way that's drawn, and names no place twice over" {
   set_time_limit(300s)
-  level = each_level(4)
-  var positions: List<(Game, Model)> = [(Game(level.cave), Model(level.id))]
-  var seen = Set<List<Size>>()
-  while positions.pop() is some((game, model)) {
+  var walk = walk_from(Pair(each_level(4)))
+  while walk.next() is some(here) {
+    Pair { game, model } = here
     description = describe(game)
     told = stones_told(description)
     expect told == match Scene(game).colony {
@@ -75,17 +75,11 @@ test "in every position, the description has the way that's drawn, and names no 
     }
 
     if model.outcome() != :growing { continue }
-    for crack in 0..model.crack_count() {
-      var next = copy game, next_model = copy model
-      next.rain(crack)
-      next_model.rain(crack)
-
+    for next in walk.go_on_from(here) {
       // The bats are never shut in by stones that the player wasn't told of.
-      if next_model.outcome() == :bats_shut_in {
-        expect (told else []).any(name => next_model.gap(name[0]) != model.gap(name[0]))
+      if next.model.outcome() == :bats_shut_in {
+        expect (told else []).any(name => next.model.gap(name[0]) != model.gap(name[0]))
       }
-
-      if seen.add(next.deposits) { positions.push((next, next_model)) }
     }
   }
 }

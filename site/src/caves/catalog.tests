@@ -1,8 +1,9 @@
 import ../rules/cave { Cell }
-import ./choices { each_level }
-import ./model { Model }
 import ../rules/game { Game, replay }
 import ../rules/solver { solve }
+import ./choices { each_level }
+import ./model { Model }
+import ./walk { Pair, walk_from }
 
 test "each cave can be won in its par, and in no fewer rains" {
   set_time_limit(120s)
@@ -57,22 +58,16 @@ test "any rains leave the same cells, drain and outcome as the plain model" (pre
 test "every position that a player can reach agrees with the plain model, and so does the par" {
   set_time_limit(300s)
   level = each_level(4)
-  var queue = Deque<(Game, Model)>(), seen = Set.of([Model(level.id).rows]), wins = List<Int>()
-  queue.push_back((Game(level.cave), Model(level.id)))
-  while queue.pop_front() is some((game, model)) {
+  var walk = walk_from(Pair(level)), wins = List<Int>()
+  while walk.next() is some(here) {
+    Pair { game, model } = here
     expect_same_position(game, model)
     outcome = model.outcome()
     if outcome == :won { wins.push(game.moves.size) }
     if outcome != :growing { continue }
 
     expect game.cave.cracks.size == model.crack_count()
-    for crack in 0..model.crack_count() {
-      var next = copy game, next_model = copy model
-      next.rain(crack)
-      next_model.rain(crack)
-      expect next.drained == next_model.drained
-      if seen.add(next_model.rows) { queue.push_back((next, next_model)) }
-    }
+    for next in walk.go_on_from(here) { expect next.game.drained == next.model.drained }
   }
 
   expect wins.min() == level.par

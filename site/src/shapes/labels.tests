@@ -1,4 +1,5 @@
 import ../caves/choices { each_level, each_wild_name }
+import ../caves/walk { walk_from }
 import ../picture/rainfall { Rainfall }
 import ../rules/game { Game }
 import ../wild/maker { make }
@@ -8,15 +9,14 @@ import ./geometry { smoothed }
 
 // Every set of channels that one rain can run through, as their places in `all`.
 fn wet_sets(cave: Cave, all: [Channel]) -> Set<List<Int>> {
-  var games: List<Game> = [Game(cave)], seen = Set<List<Size>>(), sets = Set<List<Int>>()
-  while games.pop() is some(game) {
+  var walk = walk_from(Game(cave)), sets = Set<List<Int>>()
+  while walk.next() is some(game) {
     for crack in 0..cave.cracks.size {
       rain = Rainfall(game, crack)
       sets.add(List.filled_by(all.size, at => at).filter(at => rain.load(cave, all[at].source) > 0))
-      var next = copy game
-      next.rain(crack)
-      if seen.add(next.deposits) { games.push(next) }
     }
+
+    _ = walk.go_on_from(game)
   }
 
   sets

@@ -3,6 +3,7 @@ import codec
 import random
 import sha256 { Sha256 }
 import ../caves/choices { each_wild_name }
+import ../caves/walk { walk_from }
 import ../rules/cave { Cave }
 import ../rules/game { replay }
 import ../rules/survey { read_cave }
@@ -17,15 +18,10 @@ fn tiers_from(at: Int, cave: Cave) -> Int {
 
 // The fewest rains that finish the golden columns, whatever happens to the bats.
 fn rains_ignoring_bats(cave: Cave) -> Int {
-  var queue = Deque<Game>(), seen = Set<List<Size>>()
-  queue.push_back(Game(cave))
-  while queue.pop_front() is some(game) {
+  var walk = walk_from(Game(cave))
+  while walk.next() is some(game) {
     if game.columns_left() == 0 { return game.moves.size }
-    for crack in 0..cave.cracks.size {
-      var next = copy game
-      next.rain(crack)
-      if seen.add(next.deposits) { queue.push_back(next) }
-    }
+    _ = walk.go_on_from(game)
   }
 
   panic("the columns can't be finished")
