@@ -1,6 +1,6 @@
 // Helpers for the page's tests.
 import json
-import test_tabs { BoundingBox, BrowserTab, TestColor, css, open_blank_tab, wait }
+import test_tabs { BoundingBox, BrowserTab, css, open_blank_tab, wait }
 import ./caves/catalog { Level }
 import ./caves/model { play_model }
 import ./place { find_place }
@@ -25,27 +25,6 @@ pub fn open_phone(address: Str = "/", browser: Str = "tab") -> BrowserTab {
   tab = open_page(has_touch_screen: true, address: address, browser: browser)
   tab.resize(360, 640)
   tab
-}
-
-// A canvas's color at a point of the first cave, given in cells. That cave is 34 cells wide, and
-// its 25 rows have 6.5 of sky above them and 2.6 of river below.
-pub fn color_in_cave(tab: BrowserTab, x: F64, y: F64, canvas: Str = "#cave") -> TestColor {
-  box = tab.bounding_box(css("#cave"))
-  scale = box.height / 34.1
-  tab.color_at(css(canvas), box.width / 2.0 + (x - 17.0) * scale, (y + 6.5) * scale)
-}
-
-// Reads down some cells of the first cave, with G for golden stone, S for plain stone and a dot for
-// anything else. It looks a little to one side of where the drops fall.
-pub fn stone_at(tab: BrowserTab, x: Int, top: Int, height: Int) -> Text {
-  var seen = ""
-  for y in top..top + height {
-    color = color_in_cave(tab, F64(x) + 0.38, F64(y) + 0.5)
-    is_stone = color.a == 255 and color.r > color.b
-    seen.add(if not is_stone { "." } else if color.r - color.b > 60 { "G" } else { "S" })
-  }
-
-  seen
 }
 
 pub fn cloud(crack: Int) -> Text { css(".cloud[aria-label$='crack {crack}']") }

@@ -2,6 +2,8 @@
 import test_tabs { BoundingBox, BrowserTab, TestColor, css, wait }
 import ./caves/catalog { Level, levels }
 import ./driver { choose_cave, choose_level, cloud, is_in_sight, open_page, rain_on }
+import ./pixels { Pixels }
+import ./rules/cave
 import ./rules/game { Game }
 import ./rules/solver { solve }
 import ./shapes/frame { fit }
@@ -12,14 +14,10 @@ import ./wild/name { Name }
 with test_tabs
 
 // Whether the ink of a forecast's number shows in this square of the cave, which is 4 cells across.
-fn has_number_near(tab: BrowserTab, level_number: Int, middle: Point) -> Bool {
-  box = tab.bounding_box(css("#cave"))
-  framing = fit(levels[level_number].cave, box.width, box.height)
+fn has_number_near(pixels: Pixels, middle: Point) -> Bool {
   for step in 0..1600 {
-    at = framing.to_pixels(middle.moved(0.1 * F64(step % 40 - 20), 0.1 * F64(step / 40 - 20)))
-    if tab.color_at(css("#cave"), at.x, at.y) == TestColor { r: 11, g: 42, b: 60, a: 255 } {
-      return true
-    }
+    at = middle.moved(0.1 * F64(step % 40 - 20), 0.1 * F64(step / 40 - 20))
+    if pixels.color(at) == TestColor { r: 11, g: 42, b: 60, a: 255 } { return true }
   }
 
   false
@@ -35,7 +33,7 @@ test "a spike's tag doesn't hide the forecast's number for a short channel" {
   wait(500ms)
 
   // In the Ladder, this rain sends a unit through the three rows of rock between G and L.
-  expect has_number_near(tab, 6, Point(29.5, 22.0))
+  expect has_number_near(Pixels(tab, levels[6]), Point(29.5, 22.0))
 }
 
 test "the next cave's clouds are in sight, though the page was scrolled to its foot" {

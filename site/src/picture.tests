@@ -5,29 +5,28 @@ import ./caves/choices { each_level }
 import ./caves/model { Model, play_model }
 import ./caves/walk { find_burial }
 import ./driver { cloud }
+import ./pixels { Pixels, open_still }
 import ./rules/bats
 import ./rules/cave { Cell }
 import ./rules/game { Game }
 import ./rules/solver { solve }
 import ./shapes/channels { lay_out }
 import ./shapes/geometry { along }
-import ./sight { Sight }
 
 with test_tabs
 
-fn expect_stones(sight: Sight, model: Model) {
+fn expect_stones(pixels: Pixels, model: Model) {
   for words in model.legend.filter(words => words[1] == "drips") {
     name = words[0][0]
     (x, root) = model.find(name)
     stone = if words.has("marked") { 'G' } else { 'S' }
-    var y = root + 1, seen = "", expected = ""
+    var y = root + 1, expected = ""
     while model.rows[y][x] != '#' {
-      seen.push_char(sight.stone(x, y))
       expected.push_char(if model.is_open(x, y) { '.' } else { stone })
       y += 1
     }
 
-    expect (words[0], seen, sight.tag(x, root))
+    expect (words[0], pixels.stone(x, root + 1, expected.size), pixels.tag(x, root))
       == (words[0], expected, some(model.gap(name).size / 2))
   }
 }
@@ -38,30 +37,30 @@ fn is_near(cell: Cell, other: Cell, reach: Int) -> Bool {
 
 // The dotted line cuts corners, so it's looked for where the way runs straight. It must have left
 // the `earlier` way, apart from where a bat could be.
-fn expect_way(sight: Sight, way: [Cell], earlier: [Cell]) {
+fn expect_way(pixels: Pixels, way: [Cell], earlier: [Cell]) {
   for at in 1..way.size - 1 {
     (before, cell, after) = (way[at - 1], way[at], way[at + 1])
     if is_near(cell, way[0], 1) or is_near(before, after, 1) { continue }
-    expect (cell, sight.has_trail(cell, before.y == after.y)) == (cell, true)
+    expect (cell, pixels.trail(cell, before.y == after.y)) == (cell, :plain)
   }
 
   for cell in earlier.filter(cell => not way.any(other => is_near(cell, other, 1))) {
-    expect not sight.has_trail(cell, true) and not sight.has_trail(cell, false)
+    expect pixels.trail(cell, true) == :absent and pixels.trail(cell, false) == :absent
   }
 }
 
 test "in every cave, the stones, their tags and the bats' way follow a whole winning game" {
   set_time_limit(300s)
   level = each_level(1)
-  sight = Sight(level)
+  pixels = open_still(level)
   var game = Game(level.cave), model = Model(level.id), earlier = List<Cell>()
   moves = solve(game) else panic("it can't be won")
   for played in 0..=moves.size {
     way = game.passage() else panic("the bats are shut in")
-    expect_stones(sight, model)
-    expect_way(sight, way, earlier)
+    expect_stones(pixels, model)
+    expect_way(pixels, way, earlier)
     crack = moves.get(played) else break
-    sight.rain([crack])
+    pixels.rain([crack])
     game.rain(crack)
     model.rain(crack)
     earlier = way
@@ -72,17 +71,17 @@ test "in every cave, when the bats are shut in, their way goes and just their ce
   set_time_limit(300s)
   level = each_level(1)
   game = find_burial(level.cave)
-  sight = Sight(level)
-  sight.rain(game.moves)
+  pixels = open_still(level)
+  pixels.rain(game.moves)
   reached = bats.steps_from(game.cave.roost, game.open_cells())
 
   // The sleeping bats hide the cells around their roost.
   for cell in game.open_cells() {
     if is_near(cell, game.cave.roost, 2) { continue }
-    expect (cell, sight.is_red(cell)) == (cell, reached.has(cell))
+    expect (cell, pixels.is_red(cell)) == (cell, reached.has(cell))
   }
 
-  expect_way(sight, [game.cave.roost], Game(level.cave).passage() else [])
+  expect_way(pixels, [game.cave.roost], Game(level.cave).passage() else [])
 }
 
 // What the plain model drains in the last of these rains.
@@ -93,39 +92,41 @@ fn drained_by_last(id: Str, moves: [Int]) -> Int {
 test "in every cave, the drains are drawn down to the river, and a forecast numbers what they take" {
   set_time_limit(300s)
   level = each_level(1)
-  sight = Sight(level)
+  pixels = open_still(level)
 
   // Just before the winning rain, there are many columns and much drains.
   winning = solve(Game(level.cave)) else panic("it can't be won")
   moves = winning[..winning.size - 1]
-  sight.rain(moves)
+  pixels.rain(moves)
   drains = lay_out(level.cave).filter(it => it.to == level.cave.river())
   for drain in drains {
     // In the Squeeze, the rim of one twin's mound crosses the other's drain.
     is_crossed = level.id == "squeeze" and drain.source == :both(5)
-    expect drain.line[1..].count(point => not sight.is_wet(point)) == if is_crossed { 1 } else { 0 }
-    expect sight.color(along(drain.line, 1.0).moved(0.0, 0.3), canvas: "#backdrop").b > 100
+    expect drain.line[1..].count(point => not pixels.is_wet(point))
+      == if is_crossed { 1 } else { 0 }
+    expect pixels.color(along(drain.line, 1.0).moved(0.0, 0.3), canvas: "#backdrop").b > 100
   }
 
   for crack in 0..level.cave.cracks.size {
-    sight.tab.focus(cloud(crack + 1))
+    pixels.tab.focus(cloud(crack + 1))
     wait(500ms)
-    numbered = drains.map(it => along(it.line, 0.35)).filter(at => sight.is_wet(at.moved(0.4, 0.0)))
-    expect numbered.sum(at => sight.digit(at, 0.64) else panic("a label can't be read"))
+    numbered =
+      drains.map(it => along(it.line, 0.35)).filter(at => pixels.is_wet(at.moved(0.4, 0.0)))
+    expect numbered.sum(at => pixels.digit(at, 0.64) else panic("a label can't be read"))
       == drained_by_last(level.id, moves + [crack])
   }
 }
 
 test "each unit that drains is seen as a grain in the river, even when a column has turned it" {
   set_time_limit(300s)
-  (level, sight) = (levels[3], Sight(levels[3]))
-  sight.rain([0])
-  sight.tab.set_reduced_motion(false)
+  (level, pixels) = (levels[3], open_still(levels[3]))
+  pixels.rain([0])
+  pixels.tab.set_reduced_motion(false)
   wait(500ms)
-  sight.tab.press("1")
+  pixels.tab.press("1")
 
   // The water starts 4 rows over the ground and falls 10 rows a second, and the river is in row 27.
   wait(3500ms)
   expect drained_by_last(level.id, [0, 0]) == 3
-  expect sight.count_grains(27.6, 0.0, 34.0) == 3
+  expect pixels.count_grains(27.6, 0.0, 34.0) == 3
 }

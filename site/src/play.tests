@@ -1,13 +1,15 @@
-import test_tabs { css, wait }
-import ./driver { cloud, figures, news, open_page, rain_on, stone_at }
+import test_tabs { wait }
+import ./driver { cloud, figures, news, open_page, rain_on }
+import ./pixels { Pixels }
 
 with test_tabs
 
 test "a rain reaches the upper stone before the lower, and counts when it ends" {
   tab = open_page()
+  pixels = Pixels(tab)
   tab.click(cloud(1))
   wait(2s)
-  expect stone_at(tab, 9, 4, 8) == "GG....GG" and stone_at(tab, 6, 17, 5) == "....."
+  expect pixels.stone(9, 4, 8) == "GG....GG" and pixels.stone(6, 17, 5) == "....."
   expect figures(tab).ends_with("0 | 0 | 0")
   wait(3s)
   expect figures(tab).ends_with("3 | 2 | 1")

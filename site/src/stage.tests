@@ -1,32 +1,38 @@
 import test_tabs { css, wait }
-import ./driver { cloud, news, color_in_cave, open_page, rain_on, stone_at }
+import ./driver { cloud, news, open_page, rain_on }
+import ./pixels { Pixels, Trail }
+import ./rules/cave { Cell }
+import ./shapes/geometry { Point }
 
 with test_tabs
 
 test "the first cave is drawn as it was surveyed" {
   tab = open_page()
-  expect stone_at(tab, 9, 4, 8) == "G......G"
-  expect stone_at(tab, 14, 16, 6) == "S....S"
-  rock = color_in_cave(tab, 1.5, 6.5, canvas: "#backdrop")
-  air = color_in_cave(tab, 13.5, 8.5, canvas: "#backdrop")
+  pixels = Pixels(tab)
+  expect pixels.stone(9, 4, 8) == "G......G"
+  expect pixels.stone(14, 16, 6) == "S....S"
+  rock = pixels.color(Point(1.5, 6.5), canvas: "#backdrop")
+  air = pixels.color(Point(13.5, 8.5), canvas: "#backdrop")
   expect rock.r > 70 and air.r < 40
 }
 
 test "each rain grows the spikes that it reaches and their mounds, until they meet" {
   tab = open_page()
+  pixels = Pixels(tab)
   rain_on(tab, [1])
-  expect stone_at(tab, 9, 4, 8) == "GG....GG" and stone_at(tab, 6, 16, 6) == "G....G"
-  expect stone_at(tab, 14, 16, 6) == "S....S"
+  expect pixels.stone(9, 4, 8) == "GG....GG" and pixels.stone(6, 16, 6) == "G....G"
+  expect pixels.stone(14, 16, 6) == "S....S"
   rain_on(tab, [1, 1])
-  expect stone_at(tab, 9, 4, 8) == "GGGGGGGG" and stone_at(tab, 6, 16, 6) == "GGGGGG"
-  expect stone_at(tab, 14, 16, 6) == "S....S"
+  expect pixels.stone(9, 4, 8) == "GGGGGGGG" and pixels.stone(6, 16, 6) == "GGGGGG"
+  expect pixels.stone(14, 16, 6) == "S....S"
 }
 
 test "a column carries the next rain to another spike, in the picture and in its description" {
   tab = open_page()
+  pixels = Pixels(tab)
   rain_on(tab, [2, 2, 2, 2])
-  expect stone_at(tab, 18, 5, 8) == "SSSSSSSS"
-  expect stone_at(tab, 14, 16, 6) == "SS..SS" and stone_at(tab, 22, 17, 6) == "S....S"
+  expect pixels.stone(18, 5, 8) == "SSSSSSSS"
+  expect pixels.stone(14, 16, 6) == "SS..SS" and pixels.stone(22, 17, 6) == "S....S"
   description = tab.name_of(css("#cave"))
   expect description.contains("Crack 2 leads to B.")
   expect description.contains(
@@ -35,48 +41,47 @@ test "a column carries the next rain to another spike, in the picture and in its
   expect description.contains("D needs 1")
 }
 
-// Whether any of the bats' lilac shows in a row of these cells of the first cave.
-fn has_bat_trail(tab: test_tabs.BrowserTab, columns: [Int], y: F64) -> Bool {
-  for x in columns {
-    for step in 0..8 {
-      color = color_in_cave(tab, F64(x) + 0.5, y + 0.07 * F64(step))
-      if color.a > 100 and color.b > color.r > color.g { return true }
-    }
-  }
-
-  false
+// How the bats' line shows in the first cave's left shaft and in its right, each two cells wide.
+fn trails_in_shafts(pixels: Pixels) -> List<Trail> {
+  [2, 28].map(left => {
+    trails = [left, left + 1].flat_map(x => [13, 14].map(y => pixels.trail(Cell { x, y }, false)))
+    trails.max_by(trail => Int(trail)) else :absent
+  })
 }
 
 test "the bats' dotted line moves to the other shaft when a column blocks it" {
   tab = open_page()
-  expect has_bat_trail(tab, [28, 29], 13.75) and not has_bat_trail(tab, [2, 3], 13.75)
+  pixels = Pixels(tab)
+  expect trails_in_shafts(pixels) == [:absent, :plain]
   rain_on(tab, [3, 3])
-  expect has_bat_trail(tab, [2, 3], 13.75) and not has_bat_trail(tab, [28, 29], 13.75)
+  expect trails_in_shafts(pixels) == [:plain, :absent]
 }
 
 test "when the bats are shut in, just the cells that they can reach turn red" {
   tab = open_page()
-  expect color_in_cave(tab, 18.5, 20.5).a == 0
+  pixels = Pixels(tab)
+  expect pixels.color(Point(18.5, 20.5)).a == 0
   rain_on(tab, [3, 3, 3])
-  expect color_in_cave(tab, 18.5, 20.5).r > 240
-  expect color_in_cave(tab, 25.5, 19.5).a == 0
+  expect pixels.color(Point(18.5, 20.5)).r > 240
+  expect pixels.color(Point(25.5, 19.5)).a == 0
 }
 
 test "pointing at a cloud shows what its rain would grow, until the pointer leaves" {
   tab = open_page()
+  pixels = Pixels(tab)
   tab.hover(cloud(3))
   wait(1s)
   expect news(tab) == "Crack 3 brings 3 units: 2 for the stones, and 1 for the river."
-  expect color_in_cave(tab, 22.3, 21.5).b > 200
+  expect pixels.color(Point(22.3, 21.5)).b > 200
 
   // This cloud's one unit is spent in the upper chamber.
   tab.hover(cloud(2))
   wait(1s)
   expect news(tab) == "Crack 2 brings 1 unit: 1 for the stones, and 0 for the river."
-  expect color_in_cave(tab, 18.3, 11.5).b > 200 and color_in_cave(tab, 22.3, 21.5).a == 0
+  expect pixels.color(Point(18.3, 11.5)).b > 200 and pixels.color(Point(22.3, 21.5)).a == 0
   tab.hover(css("h1"))
   wait(1s)
-  expect color_in_cave(tab, 18.3, 11.5).a == 0
+  expect pixels.color(Point(18.3, 11.5)).a == 0
 }
 
 test "the forecast follows the focus, and warns of shutting the bats in" {
@@ -89,12 +94,9 @@ test "the forecast follows the focus, and warns of shutting the bats in" {
 }
 
 // Which of some points are inked on the tag of the plain spike that hangs at `x` and `top`.
-fn tag_ink(tab: test_tabs.BrowserTab, x: F64, top: F64) -> List<Bool> {
-  List.filled_by(
-    20,
-    at => color_in_cave(tab, x + 0.325 + 0.1 * F64(at % 4), top - 0.925 + 0.1 * F64(at / 4)).r
-      > 140,
-  )
+fn tag_ink(pixels: Pixels, x: F64, top: F64) -> List<Bool> {
+  corner = Point(x + 0.325, top - 0.925)
+  List.filled_by(20, at => pixels.color(corner.moved(0.1 * F64(at % 4), 0.1 * F64(at / 4))).r > 140)
 }
 
 test "a spike's tag counts down the drips that it needs" {
@@ -103,17 +105,19 @@ test "a spike's tag counts down the drips that it needs" {
   // At this height a cell is just 20 pixels, so the same digit looks the same anywhere.
   tab.resize(1280, 682)
   wait(1s)
-  two = tag_ink(tab, 14.0, 16.0)
-  expect tag_ink(tab, 18.0, 5.0) != two
+  pixels = Pixels(tab)
+  two = tag_ink(pixels, 14.0, 16.0)
+  expect tag_ink(pixels, 18.0, 5.0) != two
   rain_on(tab, [2])
-  expect tag_ink(tab, 18.0, 5.0) == two
+  expect tag_ink(pixels, 18.0, 5.0) == two
 }
 
 test "a cloud holds a grain for each of its units" {
   tab = open_page()
+  pixels = Pixels(tab)
   (middle, expected) = each((8.5, 3), (15.5, 1))
   places = [-1.36, -0.68, 0.0, 0.68, 1.36]
-  expect places.count(offset => color_in_cave(tab, middle + offset, -3.58).r > 220) == expected
+  expect places.count(offset => pixels.color(Point(middle + offset, -3.58)).r > 220) == expected
 }
 
 test "a hint doesn't hide the warning that a rain would shut the bats in" {

@@ -4,9 +4,11 @@ import test_tabs { BrowserTab, css, wait }
 import ./caves/catalog { levels }
 import ./caves/model { play_model }
 import ./driver {
-  choose_cave, cloud, color_in_cave, figures, figures_after, is_in_sight, news, open_page,
-  open_phone, rain_on, warning_in_picture,
+  choose_cave, cloud, figures, figures_after, is_in_sight, news, open_page, open_phone, rain_on,
+  warning_in_picture,
 }
+import ./pixels { Pixels }
+import ./shapes/geometry { Point }
 
 with test_tabs
 
@@ -109,11 +111,12 @@ test "a tap on another cloud during a rain only chooses it, and its forecast fol
 
 test "the picture keeps a chosen cloud's forecast, until the rock is tapped" {
   tab = open_page(has_touch_screen: true)
+  pixels = Pixels(tab)
   tap_on(tab, [2])
-  expect color_in_cave(tab, 18.3, 11.5).b > 200
+  expect pixels.color(Point(18.3, 11.5)).b > 200
   tap_the_rock(tab)
   wait(1s)
-  expect color_in_cave(tab, 18.3, 11.5).a == 0
+  expect pixels.color(Point(18.3, 11.5)).a == 0
 }
 
 test "the longest news doesn't move the buttons from under a finger" {
