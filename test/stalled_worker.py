@@ -9,7 +9,8 @@ import time
 
 sys.dont_write_bytecode = True
 from chromium import run_check
-from player import ask_for_abyss, run, wait_for
+from player import (ask_for_abyss, check_later_choice, open_longest_link, open_slowest_cave,
+                    rain_on, run, wait_for)
 
 was_asked = threading.Event()
 let_through = threading.Event()
@@ -42,15 +43,15 @@ def shows(years, ledger):
 
 def check_ways_in(chromium):
     """Each way into a wild cave, with the slowest cave to make and the longest link."""
+    open_slowest_cave(chromium, 10)
+    open_longest_link(chromium)
     ways = [
-        ('location = "/?wild=abyss-87"', 'isOpen("Abyss 87")'),
-        (f'location = "/?wild=abyss-999&rains={"1" * 7997}444"', 'says("8,000,000")'),
         ('location = "/?wild=shallow-7&rains=11112"', 'says("The stones have met")'),
         ('button("Next cave").click()', 'isOpen("Shallow 8")'),
         ('location = "/"', 'isOpen("Shallow 8") && performance.getEntries()[0].name.endsWith("/")'),
     ]
     for script, is_open in ways:
-        wait_for(chromium, is_open, script[:45], 10, script)
+        wait_for(chromium, is_open, script, 10, script)
 
     ask_for_abyss(chromium, 1)
     wait_for(chromium, 'says("Making Abyss 1…") && !says("Surprise me")', "the wait for a cave")
@@ -62,8 +63,8 @@ def check_game_of_link(chromium):
     wait_for(chromium, shows("5,000", "7 7 0"), "a link's game", 10,
              'location = "/?wild=deep-42&rains=11112"')
     assert was_asked.is_set(), "no download was held back"
-    wait_for(chromium, shows("6,000", "9 9 0"), "a rain",
-             script='document.querySelectorAll(".cloud")[3].click()')
+    rain_on(chromium, "4")
+    wait_for(chromium, shows("6,000", "9 9 0"), "a rain")
 
 
 def check(chromium):
@@ -74,10 +75,7 @@ def check(chromium):
     # The end of the wait mustn't open a cave that's no longer wanted.
     ask_for_abyss(chromium, 3)
     wait_for(chromium, 'says("Making Abyss 3…") && !says("Surprise me")', "the wait for a cave")
-    wait_for(chromium, 'says("Surprise me")', "Caves meanwhile", script='button("Caves").click()')
-    run(chromium, 'button("First Drip").click()')
-    time.sleep(4)
-    assert run(chromium, 'isOpen("First Drip") && location.search == ""'), "the later choice lost"
+    check_later_choice(chromium)
 
     check_game_of_link(chromium)
     saved = run(chromium, "localStorage.progress")

@@ -2,38 +2,30 @@
 """Times wild caves in the built page, with a real worker and a real clock, which page tests don't
 have. It also tries a browser that refuses the clipboard, and one that can't load the worker."""
 import sys
-import time
 
 sys.dont_write_bytecode = True
 from chromium import run_check
-from player import ask_for_abyss, run, wait_for
+from player import (SLOWEST_TO_MAKE, ask_for_abyss, check_later_choice, open_longest_link,
+                    open_slowest_cave, rain_on, run, wait_for)
 
-# Of all the wild caves, this took the longest to make. Of 7,500 random games in the Abyss, this one
-# took the longest to give a hint in.
-SLOWEST_TO_MAKE = 87
+# Of 7,500 random games in the Abyss, this one took the longest to give a hint in.
 SLOWEST_HINT, SLOWEST_RAINS = 637, "5153223"
-
-# Rains that grow nothing can go on for ever, but many hosts refuse a link that's much longer.
-LONGEST_RAINS = "1" * 7997 + "444"
 
 
 def check_games(chromium):
     wait_for(chromium, 'isOpen("Shallow 7")', "a plain link", script='location = "/?wild=shallow-7"')
-    for crack in "11112":
-        run(chromium, f'document.querySelectorAll(".cloud")[{crack} - 1].click()')
+    rain_on(chromium, "11112")
     shows_link = 'says(location.origin + "/?wild=shallow-7&rains=11112") && !says("Game copied")'
     wait_for(chromium, shows_link, "showing a game's link",
              script='refuseToCopy(); button("Copy game").click()')
     wait_for(chromium, '!says("rains=")', "dropping a link that's out of date",
              script='button("Undo").click()')
-    wait_for(chromium, 'says("came by a link") && says("8,000,000")', "a link with 8,000 rains", 10,
-             f'location = "/?wild=abyss-999&rains={LONGEST_RAINS}"')
+    open_longest_link(chromium)
 
 
 def check(chromium):
     wait_for(chromium, 'isOpen("First Drip")', "the first cave")
-    wait_for(chromium, f'isOpen("Abyss {SLOWEST_TO_MAKE}")', "the slowest link", 3,
-             f'location = "/?wild=abyss-{SLOWEST_TO_MAKE}"')
+    open_slowest_cave(chromium, 3)
     wait_for(chromium, f'says(location.href) && !says("Link copied")', "showing the link",
              script='refuseToCopy(); button("Copy link").click()')
     check_games(chromium)
@@ -41,17 +33,13 @@ def check(chromium):
     ask_for_abyss(chromium, SLOWEST_HINT)
     wait_for(chromium, f'isOpen("Abyss {SLOWEST_HINT}")', "another cave", 3)
     wait_for(chromium, 'says("Try crack")', "its first hint", 1, 'button("Hint").click()')
-    for crack in SLOWEST_RAINS:
-        run(chromium, f'document.querySelectorAll(".cloud")[{crack} - 1].click()')
+    rain_on(chromium, SLOWEST_RAINS)
     wait_for(chromium, 'says("be won from here")', "the slowest hint", 1, 'button("Hint").click()')
 
     # The page can only say this if it isn't busy making the cave.
     ask_for_abyss(chromium, SLOWEST_TO_MAKE)
     assert run(chromium, 'says("Making Abyss")'), "the page didn't say that it was making a cave"
-    wait_for(chromium, 'says("Surprise me")', "Caves meanwhile", script='button("Caves").click()')
-    run(chromium, 'button("First Drip").click()')
-    time.sleep(3)
-    assert run(chromium, 'isOpen("First Drip") && location.search == ""'), "the later choice lost"
+    check_later_choice(chromium)
 
     run(chromium, """
       const moves = {};
