@@ -56,6 +56,22 @@ pub fn saved_by(tab: BrowserTab) -> Progress {
   json.decode<Progress>(tab.stored(:local, "progress") else "\{}")
 }
 
+// What Caves says of the first two caves.
+pub fn first_standings(tab: BrowserTab) -> List<Text> {
+  tab.click("Caves")
+  standings = tab.texts(css(".caves small"))
+  tab.click("Close")
+  standings[..2]
+}
+
+// What Caves says of each wild cave that it lists.
+pub fn wild_list(tab: BrowserTab) -> List<Text> {
+  tab.click("Caves")
+  (titles, standings) = (tab.texts(css(".wild li strong")), tab.texts(css(".wild li small")))
+  tab.click("Close")
+  List.filled_by(titles.size, at => "{titles[at]}: {standings[at]}")
+}
+
 pub fn choose_cave(tab: BrowserTab, number: Int) {
   tab.click("Caves")
   tab.click(css(".caves button:nth-child({number})"))

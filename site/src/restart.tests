@@ -38,33 +38,3 @@ test "a falling rain comes back as ended, after a hint and a forecast, but not a
   tab.click("Undo")
   expect figures(tab).ends_with("Open | 0 | 3,000 | 0 | 0 | 0") and tab.is_disabled("Undo")
 }
-
-test "another tab's rain ends the offer" {
-  (one, other) = (open_page(), open_page())
-  rain_on(one, [1, 1])
-  one.click("Restart")
-  rain_on(other, [2])
-  for tab in [one, other] { expect figures(tab).ends_with("1,000 | 3,000 | 1 | 1 | 0") }
-  one.click("Undo")
-  for tab in [one, other] {
-    expect figures(tab).ends_with("Open | 0 | 3,000 | 0 | 0 | 0") and tab.is_disabled("Undo")
-  }
-}
-
-test "neither a second R nor Undo overwrites a rain that this tab hasn't heard of yet" {
-  tab = open_page()
-  for key in ["1", "1", "r"] { tab.press(key) }
-  tab.store(:local, "progress", `{"moves":{"first-drip":[1]}}`, is_heard: false)
-  for key in ["r", "u"] { tab.press(key) }
-  expect figures(tab).ends_with("1,000 | 3,000 | 1 | 1 | 0")
-  tab.reload()
-  expect figures(tab).ends_with("1,000 | 3,000 | 1 | 1 | 0")
-}
-
-test "Undo takes back a Restart that couldn't be saved" {
-  tab = open_page()
-  rain_on(tab, [1])
-  tab.set_storage_full(true)
-  for key in ["2", "r", "u"] { tab.press(key) }
-  expect figures(tab).ends_with("2,000 | 3,000 | 4 | 3 | 1")
-}

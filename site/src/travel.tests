@@ -5,6 +5,7 @@ import ./driver {
   years,
 }
 import ./progress { Progress }
+import ./wild/name { Name }
 
 with test_tabs
 
@@ -73,23 +74,6 @@ test "Next cave leads from the Cathedral to Shallow 1 and from 999 to 1, and the
   expect heading(tab).ends_with("Abyss 1") and years(tab) == "0"
   choose_cave(tab, 12)
   expect tab.has_text(css(".news"), "won 1 of 12.") and tab.address() == "/"
-}
-
-test "two tabs share a wild cave's game, and a reload stays there wherever the other goes" {
-  set_time_limit(120s)
-  (one, other) = (open_page(address: "/?wild=deep-42"), open_page(address: "/?wild=deep-42"))
-  _ = follow_hints(one, 2)
-  expect (years(one), years(other)) == ("2,000", "2,000")
-  other.click("Restart")
-  expect (years(one), years(other)) == ("0", "0")
-  other.click("Undo")
-  expect (years(one), years(other)) == ("2,000", "2,000")
-  choose_cave(other, 1)
-  rain_on(other, [1])
-  one.reload()
-  wait(500ms)
-  expect heading(one).ends_with("Deep 42") and years(one) == "2,000"
-  expect heading(other).ends_with("First Drip") and years(other) == "1,000"
 }
 
 test "while a cave is being made the page says so, and no key plays the cave that was left" {

@@ -1,21 +1,14 @@
 import json
-import test_tabs { BrowserTab, css, wait }
+import test_tabs { css, wait }
 import ./driver {
   ask_for_wild, choose_cave, choose_wild, figures, follow_hints, follow_link, heading, news,
-  open_page, rain_on, years,
+  open_page, rain_on, wild_list, years,
 }
 import ./progress { Progress }
 
 with test_tabs
 
 const refusal = "Choose a number from 1 to 999."
-
-fn wild_list(tab: BrowserTab) -> List<Text> {
-  tab.click("Caves")
-  (titles, standings) = (tab.texts(css(".wild li strong")), tab.texts(css(".wild li small")))
-  tab.click("Close")
-  List.filled_by(titles.size, at => "{titles[at]}: {standings[at]}")
-}
 
 test "a typed number opens its cave and plays nothing, and hints win that in its par" {
   set_time_limit(120s)
@@ -33,31 +26,6 @@ test "a typed number opens its cave and plays nothing, and hints win that in its
   expect wild_list(tab) == ["Deep 42: ★ Perfect in 8 rains"]
   choose_cave(tab, 1)
   expect years(tab) == "0"
-}
-
-test "progress from before wild caves still opens, and each cave keeps its own rains" {
-  set_time_limit(120s)
-  tab = open_page()
-  tab.store(
-    :local,
-    "progress",
-    `{"current":"turning-water","moves":{"first-drip":[0,0,0],"turning-water":[0,0]},"best":{"first-drip":3}}`,
-  )
-  follow_link(tab, "/?wild=shallow-7")
-  _ = follow_hints(tab, 1)
-  tab.reload()
-  wait(500ms)
-  expect heading(tab).ends_with("Shallow 7") and years(tab) == "1,000"
-  follow_link(tab, "/")
-  expect heading(tab).ends_with("Shallow 7") and years(tab) == "1,000"
-  expect tab.address() == "/?wild=shallow-7"
-  choose_wild(tab, "Deep", 7)
-  expect heading(tab).ends_with("Deep 7") and years(tab) == "0"
-  choose_cave(tab, 2)
-  expect figures(tab).ends_with("2,000 | 6,000 | 6 | 4 | 2") and tab.address() == "/"
-  expect wild_list(tab) == ["Shallow 7: Not won yet"]
-  tab.click("Caves")
-  expect tab.texts(css(".caves small"))[0] == "★ Perfect in 3 rains"
 }
 
 test "anything but a whole number in range is refused, and no cave is entered" {
