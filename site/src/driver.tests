@@ -103,6 +103,12 @@ pub fn follow_link(tab: BrowserTab, address: Str) {
   wait(500ms)
 }
 
+// Reloads, and waits for any wild cave to be made.
+pub fn reload(tab: BrowserTab) {
+  tab.reload()
+  wait(500ms)
+}
+
 // Presses Copy link or Copy game, and gives what it copied, from the path on.
 pub fn copy_by(tab: BrowserTab, button: Str) -> Text {
   tab.click(button)
@@ -112,6 +118,11 @@ pub fn copy_by(tab: BrowserTab, button: Str) -> Text {
 }
 
 pub fn heading(tab: BrowserTab) -> Text { tab.texts(css("hgroup p, hgroup h2")).join(" | ") }
+
+pub const bad_rains = "That link's rains can't be played."
+
+// What the page says of the link that opened it.
+pub fn notices(tab: BrowserTab) -> Text { tab.texts(css("header [role=alert]")).join(" | ") }
 
 pub fn years(tab: BrowserTab) -> Text { tab.texts(css(".goals dd"))[2] }
 

@@ -92,3 +92,15 @@ test "How to play tells of Copy game" {
   expect tab.has_text(css("dialog"), "Copy game gives you a link with your rains in it.")
   expect tab.has_text(css("dialog"), "which save nothing. Only a rain makes it their game")
 }
+
+test "a copied game shows the same stones and figures in a new browser" {
+  set_time_limit(120s)
+  (id, cracks) = each(("shallow-7", "11112"), ("deep-42", "4312"), ("abyss-637", "5153223"))
+  tab = open_page(address: "/?wild={id}")
+  for crack in cracks.chars { tab.press("{crack}") }
+  link = copy_by(tab, "Copy game")
+  wait(6s)
+  friend = open_page(address: link, browser: "friend")
+  expect link == "/?wild={id}&rains={cracks}" and figures(friend) == figures(tab)
+  expect friend.attribute(css("#cave"), "aria-label") == tab.attribute(css("#cave"), "aria-label")
+}

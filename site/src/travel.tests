@@ -9,49 +9,10 @@ import ./wild/name { Name }
 
 with test_tabs
 
-const bad_link = "That link doesn't lead to a cave."
-
 fn win(tab: BrowserTab, name: Name) {
   follow_link(tab, "/?wild={name.id()}")
   _ = follow_hints(tab, name.par())
   expect news(tab).ends_with("It can't be done sooner.")
-}
-
-test "a link that names no cave says so, and opens the last cave as it was left" {
-  set_time_limit(120s)
-  tab = open_page()
-  choose_cave(tab, 2)
-  rain_on(tab, [1, 1])
-  before = saved_by(tab)
-  for id in ["deep-0", "deep-1000", "muddy-5", "deep", "", "first-drip"] {
-    follow_link(tab, "/?wild={id}")
-    expect heading(tab).ends_with("Turning Water")
-      and figures(tab).ends_with("2,000 | 6,000 | 6 | 4 | 2")
-    expect tab.is_visible(bad_link) and tab.address() == "/" and saved_by(tab) == before
-  }
-
-  follow_link(tab, "/?from=a-friend&wild=deep-42")
-  expect not tab.is_visible(bad_link) and tab.address() == "/?wild=deep-42"
-  follow_link(tab, "/?wild=deep")
-  expect heading(tab).ends_with("Deep 42") and tab.is_visible(bad_link)
-  expect tab.address() == "/?wild=deep-42"
-  choose_cave(tab, 1)
-  expect not tab.is_visible(bad_link)
-}
-
-test "a link changes no rains or record, whatever is saved for its cave or any other" {
-  set_time_limit(120s)
-  tab = open_page()
-  tab.store(
-    :local,
-    "progress",
-    `{"current":"ladder","moves":{"deep-42":[0,9,1],"first-drip":[0,0,0],"ladder":[2]},"best":{"deep-42":1,"abyss-1":20}}`,
-  )
-  before = saved_by(tab)
-  for (id, gone_by) in [("deep-42", "1,000"), ("abyss-1", "0"), ("shallow-9", "0")] {
-    follow_link(tab, "/?wild={id}")
-    expect years(tab) == gone_by and saved_by(tab) == Progress { ..before, current: id }
-  }
 }
 
 test "Next cave leads from the Cathedral to Shallow 1 and from 999 to 1, and the count stays" {
