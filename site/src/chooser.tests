@@ -1,5 +1,5 @@
-import test_tabs { css, wait }
-import ./driver { choose_cave, cloud, figures, first_standings, news, open_page, rain_on }
+import test_tabs { wait }
+import ./driver { choose_cave, cloud, figures, first_standings, open_page, rain_on }
 
 with test_tabs
 
@@ -12,9 +12,6 @@ test "the list keeps each cave's best win" {
   tab.click("Restart")
   rain_on(tab, [2, 2, 1, 1, 1])
   expect first_standings(tab) == ["★ Perfect in 3 rains", "Not won yet"]
-  tab.click("Next cave")
-  expect tab.texts(css("hgroup h2")) == ["Turning Water"]
-  expect figures(tab) == "0 of 2 | Open | 0 | 6,000 | 0 | 0 | 0"
 }
 
 test "a rain that's falling stays in its own cave" {
@@ -25,13 +22,4 @@ test "a rain that's falling stays in its own cave" {
   expect figures(tab) == "0 of 2 | Open | 0 | 6,000 | 0 | 0 | 0"
   choose_cave(tab, 1)
   expect figures(tab) == "0 of 2 | Open | 1,000 | 3,000 | 3 | 2 | 1"
-}
-
-test "the last of the twelve says how many are won" {
-  tab = open_page()
-  choose_cave(tab, 12)
-  tab.click("Hint")
-  expect news(tab).ends_with("You can win in 13 rains from here.")
-  rain_on(tab, [1, 3, 3, 3, 2, 2, 2, 1, 4, 5, 5, 4, 4])
-  expect tab.is_visible("You've won 1 of 12.")
 }

@@ -5,6 +5,7 @@ import ./caves/catalog { Level }
 import ./caves/model { play_model }
 import ./place { find_place }
 import ./progress { Progress }
+import ./wild/name { Name }
 
 // Opens the page at a low frame rate, which makes long waits cheap.
 pub fn open_page(
@@ -138,6 +139,13 @@ pub fn follow_hints(tab: BrowserTab, count: Int) -> List<Int> {
 
   wait(6s)
   cracks
+}
+
+// Opens a wild cave by its link, and wins it by the hints.
+pub fn win_wild(tab: BrowserTab, name: Name) {
+  follow_link(tab, "/?wild={name.id()}")
+  _ = follow_hints(tab, name.par())
+  expect news(tab).ends_with("It can't be done sooner.")
 }
 
 pub fn is_inside(inner: BoundingBox, outer: BoundingBox) -> Bool {

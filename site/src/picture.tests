@@ -1,17 +1,17 @@
 // The picture of every cave, read back from its pixels and compared with the plain model.
-import test_tabs { wait }
+import test_tabs { TestColor, wait }
 import ./caves/catalog { levels }
 import ./caves/choices { each_level }
 import ./caves/model { Model, play_model }
 import ./caves/walk { find_burial }
-import ./driver { cloud }
+import ./driver { choose_cave, cloud, open_page, rain_on }
 import ./pixels { Pixels, open_still }
 import ./rules/bats
 import ./rules/cave { Cell }
 import ./rules/game { Game }
 import ./rules/solver { solve }
 import ./shapes/channels { lay_out }
-import ./shapes/geometry { along }
+import ./shapes/geometry { Point, along }
 
 with test_tabs
 
@@ -129,4 +129,27 @@ test "each unit that drains is seen as a grain in the river, even when a column 
   wait(3500ms)
   expect drained_by_last(level.id, [0, 0]) == 3
   expect pixels.count_grains(27.6, 0.0, 34.0) == 3
+}
+
+// Whether the ink of a forecast's number shows in this square of the cave, which is 4 cells across.
+fn has_number_near(pixels: Pixels, middle: Point) -> Bool {
+  for step in 0..1600 {
+    at = middle.moved(0.1 * F64(step % 40 - 20), 0.1 * F64(step / 40 - 20))
+    if pixels.color(at) == TestColor { r: 11, g: 42, b: 60, a: 255 } { return true }
+  }
+
+  false
+}
+
+test "a spike's tag doesn't hide the forecast's number for a short channel" {
+  set_time_limit(120s)
+  tab = open_page()
+  tab.resize(each(1280, 320), 640, pixel_ratio: 3.0)
+  choose_cave(tab, 7)
+  rain_on(tab, [3, 3])
+  tab.focus(cloud(3))
+  wait(500ms)
+
+  // In the Ladder, this rain sends a unit through the three rows of rock between G and L.
+  expect has_number_near(Pixels(tab, levels[6]), Point(29.5, 22.0))
 }

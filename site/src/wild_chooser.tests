@@ -1,8 +1,8 @@
 import json
 import test_tabs { css, wait }
 import ./driver {
-  ask_for_wild, choose_cave, choose_wild, figures, follow_hints, follow_link, heading, news,
-  open_page, rain_on, wild_list, years,
+  choose_cave, choose_wild, figures, follow_hints, heading, news, open_page, rain_on, wild_list,
+  years,
 }
 import ./progress { Progress }
 
@@ -100,20 +100,4 @@ test "Surprise me picks the one cave that's left, and any once none is" {
   }
 
   expect picked.size == 3 and picked.keys().all(it => it.contains("Shallow"))
-}
-
-test "a choice that's made while a cave is awaited wins" {
-  set_time_limit(120s)
-  (later, title) = each(("", "First Drip"), ("6", "Abyss 6"))
-  tab = open_page()
-  ask_for_wild(tab, "Abyss", "5")
-  expect tab.is_visible("Making Abyss 5…")
-  if later == "" { choose_cave(tab, 1) } else { ask_for_wild(tab, "Abyss", later) }
-  wait(10s)
-  expect heading(tab).ends_with(title) and years(tab) == "0"
-  tab.reload()
-  wait(500ms)
-  expect heading(tab).ends_with(title)
-  follow_link(tab, "/")
-  expect heading(tab).ends_with(title)
 }

@@ -1,4 +1,4 @@
-// The ticket's rules for wild caves, checked by the real rules and not by the maker's quick search.
+// What makes a wild cave a real puzzle, by the game's own rules and not the maker's quick ones.
 import codec
 import random
 import sha256 { Sha256 }
