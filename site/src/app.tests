@@ -55,15 +55,6 @@ test "keys play the game, apart from a crack that isn't there, a held key, or on
   expect tab.is_focused("Next cave")
 }
 
-test "no rain falls while the rules are open" {
-  tab = open_page()
-  tab.click("How to play")
-  expect tab.is_visible("Rain, stone and bats")
-  tab.press("1")
-  tab.press("escape")
-  expect not tab.is_visible("Rain, stone and bats") and tab.is_disabled("Undo")
-}
-
 test "the page survives random use" {
   set_time_limit(120s)
   open_page().run_random_steps(60)

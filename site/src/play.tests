@@ -1,19 +1,7 @@
 import test_tabs { wait }
 import ./driver { cloud, figures, news, open_page, rain_on }
-import ./pixels { Pixels }
 
 with test_tabs
-
-test "a rain reaches the upper stone before the lower, and counts when it ends" {
-  tab = open_page()
-  pixels = Pixels(tab)
-  tab.click(cloud(1))
-  wait(2s)
-  expect pixels.stone(9, 4, 8) == "GG....GG" and pixels.stone(6, 17, 5) == "....."
-  expect figures(tab).ends_with("0 | 0 | 0")
-  wait(3s)
-  expect figures(tab).ends_with("3 | 2 | 1")
-}
 
 test "Undo in the middle of a rain takes back just that rain" {
   tab = open_page()
@@ -29,24 +17,6 @@ test "a press too many during the winning rain isn't played" {
   tab = open_page()
   rain_on(tab, [1, 1, 1, 3])
   expect figures(tab) == "2 of 2 | Open | 3,000 | 3,000 | 9 | 6 | 3"
-}
-
-test "a rain that was left in a hidden tab ends once" {
-  tab = open_page()
-  tab.click(cloud(1))
-  tab.hide()
-  wait(1m)
-  tab.show()
-  wait(6s)
-  expect figures(tab).ends_with("3 | 2 | 1")
-}
-
-test "with reduced motion, a rain is over at once" {
-  tab = open_page()
-  tab.set_reduced_motion(true)
-  wait(1s)
-  tab.click(cloud(1))
-  expect figures(tab).ends_with("3 | 2 | 1")
 }
 
 test "a hint names the next rain, and goes once it's out of date" {

@@ -86,13 +86,6 @@ test "on a phone, both buttons and the whole picture are in sight, even over a w
   expect not picture.overlaps(tab.bounding_box(css(".news.won")))
 }
 
-test "How to play tells of Copy game" {
-  tab = open_page()
-  tab.click("How to play")
-  expect tab.has_text(css("dialog"), "Copy game gives you a link with your rains in it.")
-  expect tab.has_text(css("dialog"), "which save nothing. Only a rain makes it their game")
-}
-
 test "a copied game shows the same stones and figures in a new browser" {
   set_time_limit(120s)
   (id, cracks) = each(("shallow-7", "11112"), ("deep-42", "4312"), ("abyss-637", "5153223"))

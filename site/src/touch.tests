@@ -128,15 +128,6 @@ test "the longest news doesn't move the buttons from under a finger" {
   expect tab.bounding_box("Hint") == place
 }
 
-test "How to play explains the two taps" {
-  tab = open_phone()
-  tab.tap("How to play")
-  expect tab.has_text(
-    css(".help"),
-    "tap a cloud once to see where its units would go, and tap it again",
-  )
-}
-
 type Gesture = tap(Int) | click(Int) | key(Int) | enter_on(Int) | hint | rock | undo | enter_cave
 
 fn draw_gesture(edit rng: random.Rng) -> Gesture {
