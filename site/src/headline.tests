@@ -33,11 +33,6 @@ test "on a phone, Hint and Restart answer in sight, and the clouds and buttons s
   }
 }
 
-test "on a phone, a link's lost game says so in sight" {
-  tab = open_phone(address: "/?wild=abyss-999&rains=1444")
-  expect find_in_sight(tab, "The bats are shut in", 360, 640) is not none
-}
-
 // A box round each spike's number.
 fn tags(tab: BrowserTab, cave: Cave) -> List<BoundingBox> {
   picture = tab.bounding_box(css("#cave"))

@@ -42,6 +42,7 @@ test "on a phone, a lost game is all in sight, and Undo takes back its rains one
   set_time_limit(120s)
   tab = open_phone(address: "/?wild=abyss-999&rains=1444")
   expect tab.is_visible("The bats are shut in") and notices(tab) == came_by_link
+  expect find_in_sight(tab, "The bats are shut in", 360, 640) is not none
   expect figures(tab) == "2 of 4 | Closed | 4,000 | 11,000 | 11 | 9 | 2"
   for target in ["Copy link", "Copy game", css(".linked"), css("#cave")] {
     expect is_in_sight(tab, target, 360, 640)

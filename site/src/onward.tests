@@ -1,10 +1,7 @@
 // A win's news, and going on from it by Next cave.
 import test_tabs { BoundingBox, BrowserTab, css, wait }
 import ./caves/catalog { Level, levels }
-import ./driver {
-  choose_cave, choose_level, cloud, figures, follow_hints, heading, is_in_sight, news, open_page,
-  rain_on, win_wild, years,
-}
+import ./driver { choose_cave, choose_level, cloud, figures, follow_hints, heading, is_in_sight, news, open_page, rain_on, win_wild, years }
 import ./rules/game { Game }
 import ./rules/solver { solve }
 import ./shapes/frame { fit }
@@ -51,15 +48,6 @@ test "Next cave leads from the Cathedral to Shallow 1 and from 999 to 1, and the
   expect heading(tab).ends_with("Abyss 1") and years(tab) == "0"
   choose_cave(tab, 12)
   expect tab.has_text(css(".news"), "won 1 of 12.") and tab.address() == "/"
-}
-
-test "the next cave's clouds are in sight, though the page was scrolled to its foot" {
-  tab = open_page()
-  tab.resize(360, 640)
-  rain_on(tab, [1, 1, 1])
-  tab.scroll_by(css("html"), 0.0, 2000.0)
-  tab.click("Next cave")
-  expect tab.bounding_box(cloud(1)).y >= 0.0
 }
 
 test "a win leaves the picture where it was, with Next cave in sight and Enter leading on" {

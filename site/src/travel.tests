@@ -1,7 +1,8 @@
 // Entering a cave, and the wait for a wild one.
 import test_tabs { css, wait }
 import ./driver {
-  ask_for_wild, choose_cave, follow_link, heading, open_page, rain_on, saved_by, win_wild, years,
+  ask_for_wild, choose_cave, cloud, follow_link, heading, open_page, rain_on, saved_by, win_wild,
+  years,
 }
 import ./progress { Progress }
 import ./wild/name { Name }
@@ -52,6 +53,7 @@ test "however a cave is entered, in any small window, its title and its clouds a
     tab.click(css(".caves button:nth-child(2)"))
   }
 
+  expect tab.bounding_box(cloud(1)).y >= 0.0
   wait(500ms)
   expect tab.is_visible("The stones have met") == (saved != "[]")
   for box in tab.bounding_boxes(css("hgroup h2, .cloud")) {
