@@ -1,8 +1,8 @@
 // Opening the page by a link that's plain, that names no cave, or whose rains aren't played.
 import test_tabs { wait }
 import ./driver {
-  ask_for_wild, bad_rains, choose_cave, figures, follow_link, heading, notices, open_page, rain_on,
-  saved_by, years,
+  ask_for_wild, bad_rains, choose_cave, figures, follow_link, heading, news, notices, open_page,
+  rain_on, reload, saved_by, years,
 }
 import ./progress { Progress }
 
@@ -86,6 +86,19 @@ test "if a link's rains can't all be played, none is" {
   expect notices(tab) == ""
   follow_link(tab, "/?wild=shallow-7&rains=221")
   expect years(tab) == "1,000" and notices(tab) == bad_rains
+}
+
+test "the notice of rains that can't be played outlasts a hint, and the game is the visitor's own" {
+  tab = open_page(address: "/?wild=shallow-7")
+  rain_on(tab, [1, 1])
+  follow_link(tab, "/?wild=shallow-7&rains=14")
+  tab.click("Hint")
+  expect news(tab) == "Try crack 1. You can win in 3 rains from here." and notices(tab) == bad_rains
+  tab.click("Restart")
+  expect notices(tab) == "" and saved_by(tab).moves.get("shallow-7")?.size == 0
+  tab.click("Undo")
+  reload(tab)
+  expect years(tab) == "2,000" and figures(tab).ends_with("| 4 | 4 | 0")
 }
 
 test "a link's rains wait in the address for their cave, and aren't played in a later choice" {

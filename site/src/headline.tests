@@ -3,7 +3,7 @@ import test_tabs { BoundingBox, BrowserTab, css, wait }
 import ./caves/choices { each_level }
 import ./caves/walk { find_burial }
 import ./driver {
-  choose_cave, choose_level, cloud, figures, find_in_sight, is_in_sight, news, open_phone,
+  choose_cave, choose_level, cloud, figures, find_in_sight, is_in_sight, news, open_phone, rain_on,
 }
 import ./rules/cave { Cave }
 import ./shapes/frame { fit }
@@ -107,6 +107,18 @@ test "a headline goes with its news, stays through a forecast, and isn't in a wi
   tab.resize(360, 640)
   tab.tap(cloud(2))
   expect not tab.is_visible(headline)
+}
+
+test "a hint takes the headline from the bats, and the news has both" {
+  (tab, headline) = (open_phone(), css(".headline"))
+  choose_cave(tab, 6)
+  rain_on(tab, [2, 3])
+  expect figures(tab).ends_with("| 7 | 4 | 3") and tab.texts(headline) == ["The bats are shut in"]
+  tab.click("Hint")
+  advice = "This cave can't be won from here. Undo 2 rains."
+  expect tab.texts(headline) == [advice] and news(tab) == "The bats are shut in {advice}"
+  tab.click("Undo")
+  expect figures(tab).ends_with("| 3 | 2 | 1") and not tab.is_visible(headline)
 }
 
 test "a hint stays in sight when a notice pushes the picture's foot out of the window" {

@@ -198,6 +198,37 @@ test "a link's game outlasts another tab's play elsewhere, and gives way to its 
   expect (years(tab), years(other)) == ("4,000", "4,000")
 }
 
+test "another tab's rain ends the offer to undo a Restart of a link's game" {
+  set_time_limit(120s)
+  other = open_page(address: "/?wild=deep-42")
+  rain_on(other, [4])
+  tab = open_page(address: "/?wild=deep-42&rains=11")
+  tab.click("Restart")
+  expect news(tab) == "Restarted. Undo brings back 2 rains."
+  rain_on(other, [3])
+  expect years(tab) == "2,000" and figures(tab).ends_with("| 6 | 5 | 1")
+  expect notices(tab) == "" and news(tab).starts_with("Press a cloud")
+  tab.click("Undo")
+  wait(500ms)
+  for it in [tab, other] {
+    expect years(it) == "1,000" and figures(it).ends_with("| 2 | 2 | 0")
+  }
+}
+
+test "a finger's choice outlasts Undo in a link's game, and only its second tap saves that" {
+  tab = open_page(has_touch_screen: true, address: "/?wild=deep-42&rains=11112")
+  forecast = "Crack 4 brings 2 units: 2 for the stones, and 0 for the river. Tap cloud 4 again to make it rain."
+  tab.tap(cloud(4))
+  expect news(tab) == forecast
+  tab.tap("Undo")
+  expect years(tab) == "4,000" and figures(tab).ends_with("| 4 | 4 | 0")
+  expect news(tab) == forecast and saved_by(tab).moves.is_empty()
+  tab.tap(cloud(4))
+  wait(6s)
+  expect years(tab) == "5,000" and figures(tab).ends_with("| 6 | 6 | 0")
+  expect saved_by(tab).moves.get("deep-42") == [0, 0, 0, 0, 3]
+}
+
 test "on a phone, no notice of a link moves the clouds when a rain ends it" {
   set_time_limit(120s)
   tab = open_with_own_game()

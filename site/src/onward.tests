@@ -1,7 +1,10 @@
 // A win's news, and going on from it by Next cave.
 import test_tabs { BoundingBox, BrowserTab, css, wait }
 import ./caves/catalog { Level, levels }
-import ./driver { choose_cave, choose_level, cloud, figures, follow_hints, heading, is_in_sight, news, open_page, rain_on, win_wild, years }
+import ./driver {
+  choose_cave, choose_level, cloud, figures, follow_hints, heading, is_in_sight, news, open_page,
+  rain_on, win_wild, years,
+}
 import ./rules/game { Game }
 import ./rules/solver { solve }
 import ./shapes/frame { fit }

@@ -99,12 +99,13 @@ test "in every cave, the drains are drawn down to the river, and a forecast numb
   moves = winning[..winning.size - 1]
   pixels.rain(moves)
   drains = lay_out(level.cave).filter(it => it.to == level.cave.river())
+  backdrop = Pixels(pixels.tab, level, canvas: "#backdrop")
   for drain in drains {
     // In the Squeeze, the rim of one twin's mound crosses the other's drain.
     is_crossed = level.id == "squeeze" and drain.source == :both(5)
     expect drain.line[1..].count(point => not pixels.is_wet(point))
       == if is_crossed { 1 } else { 0 }
-    expect pixels.color(along(drain.line, 1.0).moved(0.0, 0.3), canvas: "#backdrop").b > 100
+    expect backdrop.color(along(drain.line, 1.0).moved(0.0, 0.3)).b > 100
   }
 
   for crack in 0..level.cave.cracks.size {

@@ -10,19 +10,20 @@ import ./shapes/geometry { Point, center }
 // `digits` has the look of 1 to 5 in this browser, if the tab came from `open_still`.
 pub type Pixels {
   pub readonly tab: BrowserTab,
+  canvas: Text,
   origin: Point,
   scale: F64,
   digits: List<List<F64>> = [],
 }
 
-// Reads the cave that a tab is showing, until its window is resized. A cave is centered, with 2.6
-// rows of river below it and at least 6.5 of sky above.
-pub fn Pixels.new(tab: BrowserTab, level: Level = levels[0]) -> Pixels {
-  box = tab.bounding_box(css("#cave"))
+// Reads the cave on a canvas, until the window is resized. A cave is centered, with 2.6 rows of
+// river below it and at least 6.5 of sky above.
+pub fn Pixels.new(tab: BrowserTab, level: Level = levels[0], canvas: Str = "#cave") -> Pixels {
+  box = tab.bounding_box(css(canvas))
   (width, height) = (F64(level.cave.width), F64(level.cave.height) + 2.6)
   scale = min(box.width / width, box.height / (height + 6.5))
   origin = Point((box.width - width * scale) / 2.0, box.height - height * scale)
-  Pixels { tab, origin, scale }
+  Pixels { tab, canvas, origin, scale }
 }
 
 // Opens a cave with nothing moving in it, so that a rain is over at once.
@@ -56,8 +57,8 @@ pub fn Pixels.rain(self, cracks: [Int]) {
   wait(500ms)
 }
 
-pub fn Pixels.color(self, at: Point, canvas: Str = "#cave") -> TestColor {
-  @tab.color_at(css(canvas), @origin.x + at.x * @scale, @origin.y + at.y * @scale)
+pub fn Pixels.color(self, at: Point) -> TestColor {
+  @tab.color_at(css(@canvas), @origin.x + at.x * @scale, @origin.y + at.y * @scale)
 }
 
 // Reads down some cells, with G for golden stone, S for plain stone and a dot for anything else. It

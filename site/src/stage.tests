@@ -11,8 +11,9 @@ test "the first cave is drawn as it was surveyed" {
   pixels = Pixels(tab)
   expect pixels.stone(9, 4, 8) == "G......G"
   expect pixels.stone(14, 16, 6) == "S....S"
-  rock = pixels.color(Point(1.5, 6.5), canvas: "#backdrop")
-  air = pixels.color(Point(13.5, 8.5), canvas: "#backdrop")
+  backdrop = Pixels(tab, canvas: "#backdrop")
+  rock = backdrop.color(Point(1.5, 6.5))
+  air = backdrop.color(Point(13.5, 8.5))
   expect rock.r > 70 and air.r < 40
 }
 

@@ -99,6 +99,18 @@ test "a hint from a key chooses its cloud too, but leaves no unseen choice behin
   expect figures(tab).ends_with(if is_undone { "| 0 | 0 | 0" } else { "| 4 | 3 | 1" })
 }
 
+test "a mouse takes the forecast from a finger's choice only while it points at a cloud" {
+  tab = open_page(has_touch_screen: true)
+  tab.tap(cloud(2))
+  tab.hover(cloud(3))
+  expect news(tab) == "Crack 3 brings 3 units: 2 for the stones, and 1 for the river."
+  tab.hover(css("h1"))
+  expect news(tab)
+    == "Crack 2 brings 1 unit: 1 for the stones, and 0 for the river. Tap cloud 2 again to make it rain."
+  tap_on(tab, [2])
+  expect figures(tab).ends_with("| 1 | 1 | 0")
+}
+
 test "a tap on another cloud during a rain only chooses it, and its forecast follows the rain" {
   tab = open_phone()
   for crack in [1, 1, 2] { tab.tap(cloud(crack)) }

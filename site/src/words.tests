@@ -3,7 +3,7 @@ import test_tabs { css }
 import ./caves/choices { each_level }
 import ./caves/model { Model }
 import ./caves/walk { Pair, walk_from }
-import ./driver { open_page, rain_on }
+import ./driver { choose_cave, open_page, rain_on }
 import ./picture/scene { Scene }
 import ./rules/samples { sample_survey }
 import ./rules/survey { read_cave }
@@ -18,6 +18,26 @@ test "the description names the river once, and ends with the bats' way out" wit
   expect tab.name_of(picture).ends_with(". The bats' way out passes D, C, A and B.")
   rain_on(tab, [1, 1, 1])
   expect tab.name_of(picture).ends_with(". The bats are shut in.")
+}
+
+test "the description tells of every crack, fork and stone" with test_tabs {
+  tab = open_page()
+  choose_cave(tab, 4)
+  rain_on(tab, [3])
+  sentences = [
+    "A cross section of the cave.",
+    "Crack 1 leads to A. Crack 2 leads to B. Crack 3 leads to Y.",
+    "Y forks to B and C.",
+    "Golden A needs 1, and leads to E, then to D.",
+    "B needs 1, and leads to E, then to F.",
+    "C needs 1, and leads to G, then to F.",
+    "D needs 3, and leads to the river.",
+    "E needs 1, and leads to the river.",
+    "F needs 2, and leads to the river.",
+    "Golden G needs 1, and leads to the river.",
+    "The bats' way out passes E and D.",
+  ]
+  expect tab.name_of(css("#cave")) == sentences.join(" ")
 }
 
 test "the description says when the way passes no stone, and joins two with no comma" {
