@@ -59,9 +59,8 @@ fn draw_thumbnail(canvas: HTMLCanvasElement, level: Level) {
   framing = fit(level.cave, 200.0, 140.0)
   pen = fresh_pen(canvas, framing) else return
   draw_backdrop(pen, level.cave, framing)
-  for junction in level.cave.junctions {
-    :formation(stone) = junction.feature else continue
+  for (_, stone) in level.cave.stones() {
     is_grown = stone.is_marked and session.progress.record_in(level) is not none
-    draw_stone(pen, stone, if is_grown { F64(junction.capacity()) } else { 0.0 })
+    draw_stone(pen, stone, if is_grown { F64(stone.capacity()) } else { 0.0 })
   }
 }

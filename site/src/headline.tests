@@ -37,8 +37,7 @@ test "on a phone, Hint and Restart answer in sight, and the clouds and buttons s
 fn tags(tab: BrowserTab, cave: Cave) -> List<BoundingBox> {
   picture = tab.bounding_box(css("#cave"))
   framing = fit(cave, picture.width, picture.height)
-  cave.junctions.filter_map(junction => {
-    :formation(stone) = junction.feature else return none
+  cave.stones().map(((_, stone)) => {
     tag = tag_of(stone, framing.label_size())
     corner = framing.to_pixels(tag.middle.moved(-tag.radius, -tag.radius))
     side = 2.0 * tag.radius * framing.scale

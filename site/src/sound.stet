@@ -39,9 +39,9 @@ pub fn play_chord(game: Game, crack: Int) {
 // Deeper stones have lower notes, and one that becomes a column rings on.
 fn notes_between(game: Game, crack: Int, from: F64, to: F64) -> List<Note> {
   var notes = List<Note>()
-  for at, share in game.forecast(crack).shares {
-    :formation(stone) = game.cave.junctions[at].feature else continue
-    if share.kept == 0 or not from < F64(stone.floor()) <= to { continue }
+  shares = game.forecast(crack).shares
+  for (at, stone) in game.cave.stones() {
+    if shares[at].kept == 0 or not from < F64(stone.floor()) <= to { continue }
     degree = game.cave.junctions.size - 1 - at
     semitones = 12 * (degree / scale.size) + scale[degree % scale.size]
     seconds = if game.units_needed(at) == 1 { 3.0 } else { 0.6 }

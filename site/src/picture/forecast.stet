@@ -8,8 +8,7 @@ import ./rainfall { Rainfall }
 import ./stones
 
 pub fn draw_forecast(pen: Pen, game: Game, ways: [Channel], rain: Rainfall) {
-  for at, junction in game.cave.junctions {
-    :formation(stone) = junction.feature else continue
+  for (at, stone) in game.cave.stones() {
     if rain.flow.shares[at].kept == 0 { continue }
     draw_dashes(pen, [root(stone), foot(stone)], "#9fe2f7", 0.1, [0.1, 0.5])
     pen.fill_style = "#8fdcf799"

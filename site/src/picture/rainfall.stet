@@ -6,7 +6,7 @@ import ../rules/laws
 import ../rules/water { Flow }
 import ../shapes/channels { Channel, Source, cloud_over, foot, opening, river_surface, root }
 import ../shapes/geometry { Point, along, mix, progress, scatter }
-import ./brush { Pen, draw_dashes, draw_glow, draw_label, draw_line }
+import ./brush { Pen, draw_dashes, draw_glow, draw_line }
 import ./stones { mound_tip, spike_tip, waist }
 import ./weather { draw_grain }
 
@@ -94,7 +94,7 @@ pub fn draw_drip(pen: Pen, stone: Formation, at: Int, deposit: F64, rain: Rainfa
   }
 
   flash = progress(rain.depth, foot(stone).y, foot(stone).y + 6.0)
-  has_met = share.kept > 0 and deposit >= F64(stone.half_height - stone.head_start)
+  has_met = share.kept > 0 and deposit >= F64(stone.capacity())
   if has_met {
     draw_glow(pen, waist(stone), mix(1.5, 6.0, flash), "255 240 200", 0.9 * (1.0 - flash))
   }

@@ -62,8 +62,7 @@ fn shown_deposit(scene: Scene, now: Instant, at: Int, stone: Formation) -> F64 {
 }
 
 fn draw_stones(pen: Pen, scene: Scene, now: Instant) {
-  for at, junction in scene.game.cave.junctions {
-    :formation(stone) = junction.feature else continue
+  for (at, stone) in scene.game.cave.stones() {
     deposit = shown_deposit(scene, now, at, stone)
     stones.draw_stone(pen, stone, deposit)
     if now.rain is some(rain) { rainfall.draw_drip(pen, stone, at, deposit, rain) }
@@ -71,9 +70,8 @@ fn draw_stones(pen: Pen, scene: Scene, now: Instant) {
 }
 
 fn draw_tags(pen: Pen, scene: Scene, frame: Frame, now: Instant) {
-  for at, junction in scene.game.cave.junctions {
-    :formation(stone) = junction.feature else continue
+  for (at, stone) in scene.game.cave.stones() {
     deposit = shown_deposit(scene, now, at, stone).floor().to_int_clamped()
-    stones.draw_tag(pen, stone, junction.capacity() - deposit, frame.label_size())
+    stones.draw_tag(pen, stone, stone.capacity() - deposit, frame.label_size())
   }
 }

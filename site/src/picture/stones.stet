@@ -28,7 +28,7 @@ pub fn waist(stone: Formation) -> Point { root(stone).toward(foot(stone), 0.5) }
 
 // `deposit` has a fraction while the stone is seen to grow.
 pub fn draw_stone(pen: Pen, stone: Formation, deposit: F64) {
-  full = F64(stone.half_height - stone.head_start)
+  full = F64(stone.capacity())
   if stone.is_marked {
     draw_glow(
       pen,

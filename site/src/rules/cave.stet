@@ -18,6 +18,13 @@ pub fn Formation.floor(self) -> Int {
   @top + 2 * @half_height
 }
 
+// How many units it takes to make a column.
+pub fn Formation.capacity(self) -> Int {
+  claim @head_start + result == @half_height
+
+  @half_height - @head_start
+}
+
 // A spike and its mound grow toward each other, so each cell between the roof and the floor turns
 // to stone when they're longer than its distance from the nearer of those.
 pub spec fn Formation.has_reached(self, cell: Cell, deposit: Int) -> Bool {
@@ -60,7 +67,7 @@ pub fn Junction.capacity(self) -> Int {
   claim if @feature is :fork(_) { result == 0 }
 
   match @feature {
-    :formation(formation) => formation.half_height - formation.head_start
+    :formation(formation) => formation.capacity()
     :fork(_) => 0
   }
 }
@@ -87,6 +94,21 @@ pub data Cave {
 } where runs_downhill(cracks, junctions)
 
 pub fn Cave.river(self) -> Size { @junctions.size }
+
+// Each spike and its mound, in order, with its junction's number.
+pub fn Cave.stones(self) -> List<(Int, Formation)> {
+  claim every (at, stone) in result { @junctions.get(at)?.feature == :formation(stone) }
+  claim every at, junction in @junctions {
+    if junction.feature is :formation(stone) { result.has((at, stone)) }
+  }
+
+  var stones = List<(Int, Formation)>()
+  for at, junction in @junctions {
+    if junction.feature is :formation(stone) { stones.push((at, stone)) }
+  }
+
+  stones
+}
 
 // Whether every way leads to a later junction or to the river, so that water can't go in circles.
 pub fn runs_downhill(cracks: [Crack], junctions: [Junction]) -> Bool {

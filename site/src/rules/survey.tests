@@ -9,6 +9,7 @@ test "a survey gives the cave's shape and its waterways" {
   expect sample.junctions.map(it => (it.first, it.second))
     == [(1, 2), (3, 4), (3, 5), (5, 5), (5, 5)]
   expect sample.junctions.map(it => it.capacity()) == [0, 1, 1, 2, 1]
+  expect sample.stones().map(((at, stone)) => (at, stone.x)) == [(1, 3), (2, 7), (3, 3), (4, 6)]
   expect sample.junctions.map(it => it.is_marked()) == [false, false, false, false, true]
 }
 

@@ -91,8 +91,7 @@ test "in a wild cave, a channel crosses no other, and passes under no tag but it
       expect other.line[0] == it.line[0] or not do_cross(it.line, other.line)
     }
 
-    for place, junction in cave.junctions {
-      :formation(stone) = junction.feature else continue
+    for (place, stone) in cave.stones() {
       tag = tag_of(stone, 1.7)
       expect place == it.to
         or it.line.all(point => point.distance_to(tag.middle) > tag.radius + 0.2)

@@ -17,11 +17,7 @@ pub fn tag_of(stone: Formation, size: F64) -> Disc {
 
 // A disc for the number of units in each of these channels, clear of the tags and of each other.
 pub fn place_loads(cave: Cave, wet: [Channel], size: F64) -> List<Disc> {
-  var taken = List<Disc>(), loads = List<Disc>()
-  for junction in cave.junctions {
-    if junction.feature is :formation(stone) { taken.push(tag_of(stone, size)) }
-  }
-
+  var taken = cave.stones().map(((_, stone)) => tag_of(stone, size)), loads = List<Disc>()
   for channel in wet {
     load = places_on(channel, 0.46 * size).min_by(place => taken.sum(it => it.overlap(place)))
       else panic("a channel has places")

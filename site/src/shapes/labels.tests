@@ -30,11 +30,7 @@ test "in every cave and at any size, a forecast's numbers touch their channels a
     wet = set.map(at => all[at])
     for tenths in 10..=17 {
       size = F64(tenths) / 10.0
-      var labels = List<Disc>()
-      for junction in cave.junctions {
-        if junction.feature is :formation(stone) { labels.push(tag_of(stone, size)) }
-      }
-
+      var labels = cave.stones().map(((_, stone)) => tag_of(stone, size))
       loads = place_loads(cave, wet, size)
       expect loads.size == wet.size
       for at, load in loads {
@@ -51,11 +47,7 @@ test "in every cave and at any size, a forecast's numbers touch their channels a
 
 test "in a wild cave, even the largest tags are clear of each other, the other stones and the sky" {
   set_time_limit(120s)
-  var stones = List<Formation>()
-  for junction in make(each_wild_name(50)).cave.junctions {
-    if junction.feature is :formation(stone) { stones.push(stone) }
-  }
-
+  stones = make(each_wild_name(50)).cave.stones().map(((_, stone)) => stone)
   for stone in stones {
     tag = tag_of(stone, 1.7)
     expect tag.middle.y > tag.radius
@@ -75,8 +67,7 @@ test "in every cave, the lowest fifth of a phone's picture is clear of tags, for
   // These are the tallest and the shortest picture for its width on the three phones.
   for (width, height) in [(360.0, 403.2), (390.0, 392.0)] {
     framing = fit(cave, width, height)
-    for junction in cave.junctions {
-      :formation(stone) = junction.feature else continue
+    for (_, stone) in cave.stones() {
       tag = tag_of(stone, framing.label_size())
       expect framing.to_pixels(tag.middle.moved(0.0, tag.radius)).y <= 0.8 * height
     }
