@@ -1,12 +1,13 @@
 import icons { Icon }
 import widgets/shortcuts
+import ./arrival
 import ./chooser { Chooser }
 import ./headline { Headline }
 import ./help { Help }
 import ./keys { Request }
 import ./panel { Panel }
 import ./play
-import ./session { Arrival }
+import ./session
 import ./share { Share }
 import ./sound { Speaker, WebAudio }
 import ./stage { Stage }
@@ -49,15 +50,17 @@ task show_new_cave {
 // News of a link takes the lesson's place, so that the clouds don't move when a rain ends it.
 view Lesson(text: Str) {
   <div class="lesson" class.wild={travel.place is :wild(_)}>
-    match if travel.is_waiting { Arrival.plain } else { session.arrival } {
-      :plain => <p>{text}</p>
-      :refused => <p class="bad-link" role="alert">"That link's rains can't be played."</p>
-      :linked(own) => <p role="alert">
+    if arrival.state == :bad_rains {
+      <p class="bad-link" role="alert">"That link's rains can't be played."</p>
+    } else if not travel.is_waiting and session.current.owner is :link(own) {
+      <p role="alert">
         <span class="linked">"This game came by a link."</span>
         if not own.is_empty() and own != play.moves {
           " " <span>"Your own game is in Caves. A rain replaces it."</span>
         }
       </p>
+    } else {
+      <p>{text}</p>
     }
   </div>
 }
@@ -88,7 +91,7 @@ view Page() {
       <button on.click={@is_choosing = true}><Icon name={icons.map}/>"Caves"</button>
       <Lesson text={heading.lesson}/>
       if travel.place is :wild(name) { <Share key={name.id()} name={name}/> }
-      if travel.came_by_bad_link {
+      if arrival.state == :no_such_cave {
         <p class="bad-link" role="alert">"That link doesn't lead to a cave."</p>
       }
     </header>

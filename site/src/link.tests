@@ -1,9 +1,10 @@
 // The digits that spell a link's rains.
 import ./attempt { Attempt }
 import ./caves/model { Model }
+import ./progress { Progress }
 import ./wild/maker { make }
 
-const shallow_7 = make(Name(:shallow, 7))
+const shallow_7 = Attempt(Progress {}, make(Name(:shallow, 7)))
 
 test "a link's rains are digits for the cave's cracks, and nothing else" {
   rains = each("14", "10", "0", "1x", "1,2", " 1", "1 ", "+1", "-1", "1.", "１", "١", "1\n")

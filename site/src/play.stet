@@ -1,7 +1,7 @@
 // The game in progress, and all that the player can do to it.
 import ./caves/catalog { Level }
 import ./motion
-import ./session { finish_rain, take_up }
+import ./session { finish_rain, save_and_show }
 import ./sound
 
 const rows_per_second = 10.0
@@ -81,7 +81,7 @@ pub fn rain(crack: Int) {
   finish_rain()
   var next = copy session.current
   if not next.begin_rain(crack) { return }
-  take_up(next)
+  save_and_show(next)
   @depth = -4.0
   if motion.is_reduced {
     sound.play_chord(@game, crack)
@@ -110,17 +110,16 @@ pub fn ask_for_hint() {
 }
 
 pub fn undo() {
-  if not @dropped.is_empty() { return session.undo_restart() }
   var next = copy session.current
   next.undo()
-  take_up(next)
+  save_and_show(next, undoes_restart: not @dropped.is_empty())
 }
 
 pub fn restart() {
   if @moves.is_empty() { return }
   var next = copy session.current
   next.restart()
-  take_up(next)
+  save_and_show(next)
 }
 
 pub fn enter(level: Level) {

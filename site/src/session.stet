@@ -1,6 +1,7 @@
 // The attempt that's on the page, its hint, and the saved progress. No other file can change them.
 import storage
-import ./attempt { Attempt }
+import ./arrival
+import ./attempt { Attempt, save_move }
 import ./caves/catalog { Level, levels }
 import ./progress { Progress }
 import ./rules/solver { Hint }
@@ -15,66 +16,39 @@ pub var current =
 
 pub var hint: Hint? = none
 
-// What became of a link's rains. A link's game isn't saved until it's rained on, so the visitor's
-// `own` rains are still the saved ones.
-pub type Arrival = plain | linked(own: List<Int>) | refused
+// The player's own game is the replay of its saved rains, whichever tab saved them. Behind a link's
+// game, those are as the visitor left them.
+tested claim Attempt(@progress, @current.level).game.moves == @current.saved_moves()
 
-pub var arrival = Arrival.plain
-
-pub live own_moves = if @arrival is :linked(own) { own } else { @current.moves() }
-
-// Unless it came by a link, the game on the page is the replay of its saved rains, whichever tab
-// saved them. If it did, those are as the visitor left them.
-tested claim Attempt(@progress, @current.level).game.moves == @own_moves
-tested claim (@arrival is :linked(_)) == @current.is_borrowed
-
-fn show(next: Attempt) {
+fn show_without_saving(next: Attempt) {
   @current = next
   @hint = none
-  if not next.is_borrowed { @arrival = :plain }
+  arrival.note_game_changed()
 }
 
-pub fn take_up(next: Attempt) {
-  show(next)
-  if not next.is_borrowed { @saved.change(it => next.save_in(edit it)) }
+// Shows the game that a move has made, and saves it unless it's a link's. This and `enter` go by
+// the newest saved progress, since another tab's save may not have been heard yet.
+pub fn save_and_show(moved: Attempt, undoes_restart: Bool = false) {
+  if moved.owner != :player { return show_without_saving(moved) }
+  show_without_saving(@saved.change(it => save_move(edit it, moved, undoes_restart)))
 }
 
-// These two go by the newest saved progress, since another tab's save may not have been heard yet.
-pub fn enter(level: Level) { show(@saved.change(it => attempt.enter(edit it, level))) }
-
-pub fn undo_restart() {
-  restarted = copy @current
-  if restarted.is_borrowed {
-    var next = copy restarted
-    next.bring_back()
-    return show(next)
-  }
-
-  show(@saved.change(it => {
-    var next = copy restarted
-    next.undo_restart(edit it)
-    next
-  }))
+pub fn enter(level: Level) {
+  show_without_saving(@saved.change(it => attempt.enter(edit it, level)))
 }
 
-// Shows a link's game in the cave that has just been entered. Entering a cave mustn't change its
-// rains or its record, so this saves nothing.
-pub fn show_link(rains: Str) {
+// Shows a link's game, if one was waiting for the cave that has just been entered. Entering a cave
+// mustn't change its rains or its record, so this saves nothing.
+pub fn show_link() {
   claim never uses Storage
 
-  if Attempt.from_link(@current.level, rains) is some(linked) {
-    own = @current.moves()
-    show(linked)
-    @arrival = :linked(own)
-  } else {
-    @arrival = :refused
-  }
+  if arrival.play_rains(@current) is some(linked) { show_without_saving(linked) }
 }
 
 // Shows what another tab has played in this cave, so that a move here adds to it.
 fn catch_up() {
   latest = Attempt(@progress, @current.level)
-  if latest.game.moves != @own_moves { show(latest) }
+  if latest.game.moves != @current.saved_moves() { show_without_saving(latest) }
 }
 
 // A tab that's out of sight may be frozen, and miss what the others save.

@@ -1,48 +1,40 @@
 // Which cave the player has chosen, the wait for a wild one, and the address that names it.
 import router
 import worker
+import ./arrival
 import ./caves/catalog { Level, levels }
 import ./link { address, write_rains }
 import ./place { Place, find_place }
 import ./play
 import ./session
 import ./wild/maker { make }
-import ./wild/name { Name, read_id }
+import ./wild/name { Name }
 
 // A cave has ten seconds to open, and a slow phone may need most of those to make it.
 const longest_download = 2s
 
 pub var place = first_place()
 
-// This is true from a link that names no cave until another cave is chosen.
-pub var came_by_bad_link = router.query("wild") is not none and linked_name() is none
-
-// The rains of the link that opened the page, until another cave is chosen.
-var link_rains: Text = if linked_name() is none { "" } else { router.query("rains") else "" }
-
 // Until the chosen cave has been made, the session holds another, which mustn't be shown or played.
 pub live is_waiting = @place.id() != play.level.id
 
-// A borrowed game is kept only in the address. A rain saves it, and the address then drops it.
-live rains_in_address = if @is_waiting {
-  @link_rains
-} else if session.current.is_borrowed {
+// A link's game is kept only in the address. A rain saves it, and the address then drops it.
+live rains_in_address: Text = if arrival.state is :rains_waiting(rains) {
+  rains
+} else if not @is_waiting and session.current.owner is :link(_) {
   write_rains(play.moves)
 } else {
   ""
 }
 
-fn linked_name() -> Name? { read_id(try router.query("wild")) }
-
 fn first_place() -> Place {
-  if linked_name() is some(name) { return :wild(name) }
+  if arrival.linked_cave() is some(name) { return :wild(name) }
   find_place(session.progress.current) else :numbered(0)
 }
 
 pub fn go_to(chosen: Place) {
   @place = chosen
-  @came_by_bad_link = false
-  @link_rains = ""
+  arrival.note_cave_chosen()
   match chosen {
     :numbered(number) => play.enter(levels[number])
     :wild(_) if @is_waiting => session.finish_rain()
@@ -74,7 +66,7 @@ task make_wild_cave {
 
   :wild(name) = @place else return
   play.enter(await make_somewhere(name))
-  if not @link_rains.is_empty() { session.show_link(@link_rains) }
+  session.show_link()
 }
 
 task keep_address {
