@@ -52,10 +52,10 @@ view Lesson(text: Str) {
   <div class="lesson" class.wild={travel.place is :wild(_)}>
     if arrival.state == :bad_rains {
       <p class="bad-link" role="alert">"That link's rains can't be played."</p>
-    } else if not travel.is_waiting and session.current.owner is :link(own) {
+    } else if not travel.is_waiting and session.owner is :link(own) {
       <p role="alert">
         <span class="linked">"This game came by a link."</span>
-        if not own.is_empty() and own != play.moves {
+        if not own.is_empty() and own != session.moves {
           " " <span>"Your own game is in Caves. A rain replaces it."</span>
         }
       </p>

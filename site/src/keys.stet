@@ -1,10 +1,10 @@
 // The keyboard's shortcuts.
 import widgets/shortcuts { Command }
-import ./play
+import ./session
 
 pub type Request = rain(Int) | undo | restart | hint | choose | help
 
-pub live commands = commands_for(play.level.cave.cracks.size)
+pub live commands = commands_for(session.level.cave.cracks.size)
 
 fn commands_for(crack_count: Size) -> List<Command<Request>> {
   var all = List.filled_by(crack_count, at => Command {

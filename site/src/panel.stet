@@ -1,5 +1,6 @@
 // What stands beside the cave: the news, the controls and the figures.
 import icons { Icon }
+import ./aim
 import ./caves/catalog { levels }
 import ./play
 import ./session
@@ -17,9 +18,9 @@ pub view Panel(is_behind_dialog: Bool) {
 }
 
 fn commentary() -> List<Text> {
-  if play.falling is some(crack) {
+  if session.falling is some(crack) {
     report = "A thousand years of rain run down crack {crack + 1}…"
-    if play.finger_choice is some(next) and next != crack {
+    if aim.current?.crack is some(next) and next != crack {
       return [report, words.second_tap(next)]
     }
 
@@ -27,11 +28,11 @@ fn commentary() -> List<Text> {
   }
 
   var sentences = List<Text>()
-  if not play.dropped.is_empty() { sentences.push(words.offer(play.dropped.size)) }
-  if play.hint is some(hint) { sentences.push(words.advice(hint)) }
-  if play.in_hand is some(crack) {
-    sentences.push(words.forecast(play.game, crack))
-    if play.finger_choice == crack { sentences.push(words.second_tap(crack)) }
+  if not session.dropped.is_empty() { sentences.push(words.offer(session.dropped.size)) }
+  if session.hint is some(hint) { sentences.push(words.advice(hint)) }
+  if aim.current is some(aimed) and aimed.by != :hint {
+    sentences.push(words.forecast(session.game, aimed.crack))
+    if aimed.by == :finger { sentences.push(words.second_tap(aimed.crack)) }
   }
 
   if not sentences.is_empty() { return sentences }
@@ -41,20 +42,20 @@ fn commentary() -> List<Text> {
 // A screen reader hears only the parts that are new, so a forecast doesn't repeat a hint or an
 // offer.
 view News(is_behind_dialog: Bool) {
-  <div class="news {play.outcome.name}">
+  <div class="news {session.outcome.name}">
     <div role="status" aria-atomic="false">
-      match play.outcome {
+      match session.outcome {
         :growing => <p>
           for part in commentary() { <span>"{part} "</span> }
         </p>
         :won => {
           <h3>"The stones have met"</h3>
-          <p>{words.verdict(play.game.moves.size, play.level.par)}</p>
+          <p>{words.verdict(session.game.moves.size, session.level.par)}</p>
         }
         :bats_shut_in => {
           <h3>{words.shut_in}</h3>
           <p>
-            if play.hint is some(hint) {
+            if session.hint is some(hint) {
               {words.advice(hint)}
             } else {
               "No open cells join their roost to the sky. Undo a rain to let them out."
@@ -63,7 +64,7 @@ view News(is_behind_dialog: Bool) {
         }
       }
     </div>
-    if play.outcome == :won { <Onward is_behind_dialog={is_behind_dialog}/> }
+    if session.outcome == :won { <Onward is_behind_dialog={is_behind_dialog}/> }
   </div>
 }
 
@@ -93,12 +94,12 @@ view Onward(is_behind_dialog: Bool) {
 }
 
 view Controls() {
-  is_untouched = play.moves.is_empty()
+  is_untouched = session.moves.is_empty()
 
   <div class="controls">
     <button
-      class.primary={play.outcome == :bats_shut_in}
-      disabled={is_untouched and play.dropped.is_empty()}
+      class.primary={session.outcome == :bats_shut_in}
+      disabled={is_untouched and session.dropped.is_empty()}
       on.click={play.undo()}
     >
       <Icon name={icons.undo_2}/>"Undo"
@@ -106,20 +107,20 @@ view Controls() {
     <button disabled={is_untouched} on.click={play.restart()}>
       <Icon name={icons.rotate_ccw}/>"Restart"
     </button>
-    <button disabled={play.outcome == :won} on.click={play.ask_for_hint()}>
+    <button disabled={session.outcome == :won} on.click={play.ask_for_hint()}>
       <Icon name={icons.lightbulb}/>"Hint"
     </button>
   </div>
 }
 
 view Goals() {
-  marked = play.game.cave.junctions.count(junction => junction.is_marked())
-  is_shut = play.outcome == :bats_shut_in
+  marked = session.game.cave.junctions.count(junction => junction.is_marked())
+  is_shut = session.outcome == :bats_shut_in
 
   <dl class="goals">
     <div>
       <dt>"Golden columns"</dt>
-      <dd class="gold">"{marked - play.game.columns_left()} of {marked}"</dd>
+      <dd class="gold">"{marked - session.game.columns_left()} of {marked}"</dd>
     </div>
     <div>
       <dt>"Bats' way out"</dt>
@@ -127,16 +128,16 @@ view Goals() {
         if is_shut { "Closed" } else { "Open" }
       </dd>
     </div>
-    <div><dt>"Years gone by"</dt><dd>{words.years(play.game.moves.size)}</dd></div>
-    <div><dt>"Fewest possible"</dt><dd>{words.years(play.level.par)}</dd></div>
+    <div><dt>"Years gone by"</dt><dd>{words.years(session.game.moves.size)}</dd></div>
+    <div><dt>"Fewest possible"</dt><dd>{words.years(session.level.par)}</dd></div>
   </dl>
 }
 
 view Ledger() {
   <dl class="ledger" aria-label="Mineral units">
-    <div><dt>"units fell"</dt><dd>"{play.game.rained}"</dd></div>
-    <div><dt>"in stone"</dt><dd>"{play.game.deposits.sum()}"</dd></div>
-    <div><dt>"to the river"</dt><dd>"{play.game.drained}"</dd></div>
+    <div><dt>"units fell"</dt><dd>"{session.game.rained}"</dd></div>
+    <div><dt>"in stone"</dt><dd>"{session.game.deposits.sum()}"</dd></div>
+    <div><dt>"to the river"</dt><dd>"{session.game.drained}"</dd></div>
   </dl>
 }
 

@@ -14,6 +14,15 @@ pub live progress = @saved.value
 pub var current =
   Attempt(@progress, levels.first_where(it => it.id == @progress.current) else levels[0])
 
+// A view that reads one of these, and not `current`, is drawn again only when that part changes.
+pub live level = @current.level
+pub live game = @current.game
+pub live falling = @current.falling
+pub live moves = @current.moves()
+pub live dropped = @current.dropped
+pub live owner = @current.owner
+pub live outcome = @game.outcome()
+
 pub var hint: Hint? = none
 
 // The player's own game is the replay of its saved rains, whichever tab saved them. Behind a link's

@@ -45,18 +45,18 @@ fn Notebook.offered(self, tab: Int, cave: TestCave) -> List<Int> {
 fn Notebook.note(edit self, step: Step) {
   if step != :wait_a_moment { @is_falling = false }
   (id, tab, offered) = (levels[@cave.number].id, @tab, @offered(@tab, @cave))
-  edit moves = @moves[Int(@cave)]
+  edit rains = @moves[Int(@cave)]
   match step {
     :rain(crack, presses) => for _ in 0..presses {
-      @is_falling = play_model(id, moves).outcome() == :growing
-      if @is_falling { moves.push(crack - 1) }
-      if play_model(id, moves).outcome() == :won {
-        @best[id] = min(moves.size, @best.get(id) else moves.size)
+      @is_falling = play_model(id, rains).outcome() == :growing
+      if @is_falling { rains.push(crack - 1) }
+      if play_model(id, rains).outcome() == :won {
+        @best[id] = min(rains.size, @best.get(id) else rains.size)
       }
     }
-    :undo => if moves.pop() is none { moves.extend(offered) }
-    :restart => if not moves.is_empty() {
-      @offers[@cave] = Offer { tab, rains: replace(edit moves, []) }
+    :undo => if rains.pop() is none { rains.extend(offered) }
+    :restart => if not rains.is_empty() {
+      @offers[@cave] = Offer { tab, rains: replace(edit rains, []) }
     }
     :enter(cave) => @cave = cave
     :hint | :reload | :wait_a_moment | :wait_out_the_rain => {}
@@ -87,8 +87,8 @@ fn expect_saved(tab: BrowserTab, notes: Notebook) {
   }
 }
 
-fn expect_offer(tab: BrowserTab, offered: [Int], moves: [Int]) {
-  expect tab.is_disabled("Undo") == (offered.is_empty() and moves.is_empty())
+fn expect_offer(tab: BrowserTab, offered: [Int], rains: [Int]) {
+  expect tab.is_disabled("Undo") == (offered.is_empty() and rains.is_empty())
   expect news(tab).starts_with("Restarted. Undo brings back {offered.size} rain")
     == not offered.is_empty()
 }
@@ -104,11 +104,11 @@ fn follow(steps: [Step]) {
   for step in steps {
     carry_out(tab, step)
     notes.note(step)
-    (level, moves) = (levels[notes.cave.number], notes.moves[Int(notes.cave)])
-    ended = if notes.is_falling { moves.size - 1 } else { moves.size }
-    expect figures(tab) == figures_after(level, moves[..ended])
+    rains = notes.moves[Int(notes.cave)]
+    ended = if notes.is_falling { rains.size - 1 } else { rains.size }
+    expect figures(tab) == figures_after(levels[notes.cave.number], rains[..ended])
     expect_saved(tab, notes)
-    expect_offer(tab, notes.offered(0, notes.cave), moves)
+    expect_offer(tab, notes.offered(0, notes.cave), rains)
   }
 }
 

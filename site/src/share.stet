@@ -2,7 +2,7 @@
 import browser
 import icons { Icon }
 import ./link { address, write_rains }
-import ./play
+import ./session
 import ./travel
 import ./wild/name { Name }
 
@@ -11,7 +11,7 @@ data Copying { link: Text, rains: Text, is_refused: Bool }
 
 pub view Share(name: Name) {
   var latest: Copying? = none
-  live rains = if travel.is_waiting { "" } else { write_rains(play.moves) }
+  live rains = if travel.is_waiting { "" } else { write_rains(session.moves) }
 
   // A link to a game that has since changed is no longer spoken of.
   live copying = if @latest?.rains == "" or @latest?.rains == @rains { @latest } else { none }

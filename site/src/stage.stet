@@ -1,12 +1,15 @@
 // The cave on the screen.
 import browser
+import ./aim
 import ./motion
 import ./picture/backdrop { draw_backdrop }
 import ./picture/brush { fresh_pen }
 import ./picture/rainfall { Rainfall }
 import ./picture/scene { Instant, Scene, draw_scene }
 import ./play
+import ./rain_clock
 import ./rules/cave { Crack }
+import ./session
 import ./shapes/channels { cloud_over }
 import ./shapes/frame { Frame, fit }
 import ./shapes/labels { place_warning }
@@ -15,16 +18,16 @@ import ./words
 fn instant(frame_time: F64) -> Instant {
   Instant {
     seconds: if motion.is_reduced { 0.0 } else { frame_time / 1000.0 },
-    rain: play.falling.map(crack => Rainfall(play.game, crack, depth: play.depth)),
-    aimed: play.aimed,
-    lit: if play.falling is none { play.aimed } else { play.chosen },
+    rain: session.falling.map(crack => Rainfall(session.game, crack, depth: rain_clock.depth)),
+    aimed: aim.current?.crack,
+    forecast: aim.forecast,
   }
 }
 
 pub view Stage() {
   var size = (800.0, 600.0)
-  live framing = fit(play.level.cave, @size.0, @size.1)
-  live scenery = Scene(play.game)
+  live framing = fit(session.level.cave, @size.0, @size.1)
+  live scenery = Scene(session.game)
 
   fn measure(stage: HTMLElement) { @size = (F64(stage.client_width), F64(stage.client_height)) }
 
@@ -35,11 +38,11 @@ pub view Stage() {
 
   fn paint_backdrop() {
     pen = fresh_pen(document.element("canvas#backdrop"), @framing) else return
-    draw_backdrop(pen, play.level.cave, @framing)
+    draw_backdrop(pen, session.level.cave, @framing)
   }
 
   task follow_cave {
-    restart on @size, play.level.id
+    restart on @size, session.level.id
 
     await next_draw()
     paint_backdrop()
@@ -63,15 +66,15 @@ pub view Stage() {
     <canvas
       id="cave"
       role="img"
-      aria-label={words.describe(play.game)}
+      aria-label={words.describe(session.game)}
       on.mount={await animate(element)}
-      on.pointerup={if event.touch { play.choose_no_cloud() }}
+      on.pointerup={if event.touch { aim.choose_no_cloud() }}
     ></canvas>
-    for at, crack in play.level.cave.cracks key at {
+    for at, crack in session.level.cave.cracks key at {
       <CloudButton number={at} crack={crack} framing={@framing}/>
     }
-    if play.aimed is some(at) and play.game.would_shut_bats_in(at) {
-      <Warning crack={play.level.cave.cracks[at]} framing={@framing}/>
+    if aim.forecast is some(at) and session.game.would_shut_bats_in(at) {
+      <Warning crack={session.level.cave.cracks[at]} framing={@framing}/>
     }
   </div>
 }
@@ -82,16 +85,16 @@ view CloudButton(number: Int, crack: Crack, framing: Frame) {
   <button
     class="cloud"
     aria-label="Rain {words.units(crack.units)} down crack {number + 1}"
-    aria-disabled={play.outcome != :growing}
+    aria-disabled={session.outcome != :growing}
     style.left="{corner.x}px"
     style.top="{corner.y}px"
     style.width="{4.8 * framing.scale}px"
     style.height="{6.6 * framing.scale}px"
     on.click={play.press_cloud(number)}
-    on.pointerenter={play.point_at(number)}
-    on.pointerleave={play.point_away_from(number)}
-    on.focus={play.point_at(number)}
-    on.blur={play.point_away_from(number)}
+    on.pointerenter={aim.point_at(number)}
+    on.pointerleave={aim.point_away_from(number)}
+    on.focus={aim.point_at(number)}
+    on.blur={aim.point_away_from(number)}
   ></button>
 }
 

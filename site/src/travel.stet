@@ -1,11 +1,11 @@
 // Which cave the player has chosen, the wait for a wild one, and the address that names it.
 import router
 import worker
+import ./aim
 import ./arrival
 import ./caves/catalog { Level, levels }
 import ./link { address, write_rains }
 import ./place { Place, find_place }
-import ./play
 import ./session
 import ./wild/maker { make }
 import ./wild/name { Name }
@@ -16,13 +16,13 @@ const longest_download = 2s
 pub var place = first_place()
 
 // Until the chosen cave has been made, the session holds another, which mustn't be shown or played.
-pub live is_waiting = @place.id() != play.level.id
+pub live is_waiting = @place.id() != session.level.id
 
 // A link's game is kept only in the address. A rain saves it, and the address then drops it.
 live rains_in_address: Text = if arrival.state is :rains_waiting(rains) {
   rains
-} else if not @is_waiting and session.current.owner is :link(_) {
-  write_rains(play.moves)
+} else if not @is_waiting and session.owner is :link(_) {
+  write_rains(session.moves)
 } else {
   ""
 }
@@ -32,13 +32,18 @@ fn first_place() -> Place {
   find_place(session.progress.current) else :numbered(0)
 }
 
+fn enter(level: Level) {
+  aim.forget()
+  session.enter(level)
+}
+
 pub fn go_to(chosen: Place) {
   @place = chosen
   arrival.note_cave_chosen()
   match chosen {
-    :numbered(number) => play.enter(levels[number])
+    :numbered(number) => enter(levels[number])
     :wild(_) if @is_waiting => session.finish_rain()
-    :wild(_) => play.enter(play.level)
+    :wild(_) => enter(session.level)
   }
 }
 
@@ -65,7 +70,7 @@ task make_wild_cave {
   restart on @place
 
   :wild(name) = @place else return
-  play.enter(await make_somewhere(name))
+  enter(await make_somewhere(name))
   session.show_link()
 }
 

@@ -19,13 +19,13 @@ pub fn Scene.new(game: Game) -> Scene {
   Scene { game, channels: channels.lay_out(game.cave), colony: colony_in(game) }
 }
 
-// What differs from one frame to the next. The `lit` cloud shines, as a raining one does.
-pub data Instant { seconds: F64, rain: Rainfall? = none, aimed: Int? = none, lit: Int? = none }
+// What differs from one frame to the next. The `aimed` cloud shines, as a raining one does.
+pub data Instant { seconds: F64, rain: Rainfall? = none, aimed: Int? = none, forecast: Int? = none }
 
 pub fn draw_scene(pen: Pen, scene: Scene, frame: Frame, now: Instant) {
   draw_sky(pen, scene, frame, now)
   draw_water(pen, scene, frame, now)
-  foreseen = now.aimed.map(crack => Rainfall(scene.game, crack))
+  foreseen = now.forecast.map(crack => Rainfall(scene.game, crack))
   if foreseen is some(rain) { draw_forecast(pen, scene.game, scene.channels, rain) }
   draw_stones(pen, scene, now)
 
@@ -41,7 +41,7 @@ pub fn draw_scene(pen: Pen, scene: Scene, frame: Frame, now: Instant) {
 fn draw_sky(pen: Pen, scene: Scene, frame: Frame, now: Instant) {
   for at, crack in scene.game.cave.cracks {
     weather.draw_opening(pen, crack, at + 1, frame.label_size())
-    weather.draw_cloud(pen, crack, now.rain?.crack == at or now.lit == at, now.seconds)
+    weather.draw_cloud(pen, crack, now.rain?.crack == at or now.aimed == at, now.seconds)
   }
 
   if now.rain is some(rain) { rainfall.draw_downpour(pen, scene.game.cave, rain) }
