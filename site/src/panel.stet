@@ -1,7 +1,7 @@
 // What stands beside the cave: the news, the controls and the figures.
 import icons { Icon }
-import ./aim
 import ./caves/catalog { levels }
+import ./news
 import ./play
 import ./session
 import ./travel
@@ -9,7 +9,7 @@ import ./words
 
 pub view Panel(is_behind_dialog: Bool) {
   <section class="panel" aria-label="Progress">
-    <News is_behind_dialog={is_behind_dialog}/>
+    <NewsBox is_behind_dialog={is_behind_dialog}/>
     <Controls/>
     <Goals/>
     <Ledger/>
@@ -17,52 +17,15 @@ pub view Panel(is_behind_dialog: Bool) {
   </section>
 }
 
-fn commentary() -> List<Text> {
-  if session.falling is some(crack) {
-    report = "A thousand years of rain run down crack {crack + 1}…"
-    if aim.current?.crack is some(next) and next != crack {
-      return [report, words.second_tap(next)]
-    }
-
-    return [report]
-  }
-
-  var sentences = List<Text>()
-  if not session.dropped.is_empty() { sentences.push(words.offer(session.dropped.size)) }
-  if session.hint is some(hint) { sentences.push(words.advice(hint)) }
-  if aim.current is some(aimed) and aimed.by != :hint {
-    sentences.push(words.forecast(session.game, aimed.crack))
-    if aimed.by == :finger { sentences.push(words.second_tap(aimed.crack)) }
-  }
-
-  if not sentences.is_empty() { return sentences }
-  ["Press a cloud to make it rain. The number over a spike counts the drips that it still needs."]
-}
-
 // A screen reader hears only the parts that are new, so a forecast doesn't repeat a hint or an
 // offer.
-view News(is_behind_dialog: Bool) {
+view NewsBox(is_behind_dialog: Bool) {
   <div class="news {session.outcome.name}">
     <div role="status" aria-atomic="false">
-      match session.outcome {
-        :growing => <p>
-          for part in commentary() { <span>"{part} "</span> }
-        </p>
-        :won => {
-          <h3>"The stones have met"</h3>
-          <p>{words.verdict(session.game.moves.size, session.level.par)}</p>
-        }
-        :bats_shut_in => {
-          <h3>{words.shut_in}</h3>
-          <p>
-            if session.hint is some(hint) {
-              {words.advice(hint)}
-            } else {
-              "No open cells join their roost to the sky. Undo a rain to let them out."
-            }
-          </p>
-        }
-      }
+      if news.current.title is some(title) { <h3>{title}</h3> }
+      <p>
+        for sentence in news.current.sentences { <span>"{sentence} "</span> }
+      </p>
     </div>
     if session.outcome == :won { <Onward is_behind_dialog={is_behind_dialog}/> }
   </div>
@@ -81,7 +44,7 @@ view Onward(is_behind_dialog: Bool) {
   <div class="onward">
     if travel.place == :numbered(levels.size - 1) {
       won = levels.count(level => session.progress.record_in(level) is not none)
-      <p class="gold">"You've won {won} of {levels.size}."</p>
+      <p class="gold">{words.tally(won, levels.size)}</p>
     }
     <button
       class="primary"

@@ -7,6 +7,14 @@ const years_per_rain = 1000
 pub const bat_warning = "It would shut the bats in!"
 pub const shut_in = "The bats are shut in"
 
+pub const way_to_free_bats =
+  "No open cells join their roost to the sky. Undo a rain to let them out."
+
+pub const won = "The stones have met"
+
+pub const invitation =
+  "Press a cloud to make it rain. The number over a spike counts the drips that it still needs."
+
 pub fn rains(count: Int) -> Text { count.with_noun("rain", "rains") }
 
 pub fn units(count: Int) -> Text { count.with_noun("unit", "units") }
@@ -23,6 +31,8 @@ pub fn verdict(rain_count: Int, par: Int) -> Text {
   "It took {years(rain_count)} years, and the bats fly free. {comparison}"
 }
 
+pub fn tally(caves_won: Int, caves: Int) -> Text { "You've won {caves_won} of {caves}." }
+
 pub fn standing(best: Int?, par: Int) -> Text {
   count = best else return "Not won yet"
   if count <= par { "★ Perfect in {rains(count)}" } else { "Won in {rains(count)}" }
@@ -35,6 +45,8 @@ pub fn forecast(game: Game, crack: Int) -> Text {
   warning = if game.would_shut_bats_in(crack) { " {bat_warning}" } else { "" }
   "Crack {crack + 1} brings {units(brought)}: {brought - drained} for the stones, and {drained} for the river.{warning}"
 }
+
+pub fn falling(crack: Int) -> Text { "A thousand years of rain run down crack {crack + 1}…" }
 
 pub fn second_tap(crack: Int) -> Text { "Tap cloud {crack + 1} again to make it rain." }
 
@@ -51,7 +63,7 @@ pub fn advice(hint: Hint) -> Text {
 pub fn describe(game: Game) -> Text {
   var sentences: List<Text> = ["A cross section of the cave."]
   for at, crack in game.cave.cracks {
-    sentences.push("Crack {at + 1} leads to {place(game, crack.to)}.")
+    sentences.push("Crack {at + 1} leads to {name_at(game, crack.to)}.")
   }
 
   for at in 0..game.cave.junctions.size { sentences.push(describe_junction(game, at)) }
@@ -62,7 +74,7 @@ pub fn describe(game: Game) -> Text {
 
 fn describe_way_out(game: Game) -> Text {
   passage = game.passage() else return "{shut_in}."
-  names = game.stones_passed(passage).map(at => place(game, at))
+  names = game.stones_passed(passage).map(at => name_at(game, at))
   last = names.last() else return "The bats' way out passes no stone."
   earlier = if names.size == 1 { "" } else { "{names[..names.size - 1].join(", ")} and " }
   "The bats' way out passes {earlier}{last}."
@@ -71,11 +83,14 @@ fn describe_way_out(game: Game) -> Text {
 fn describe_junction(game: Game, at: Int) -> Text {
   junction = game.cave.junctions[at]
   name = if junction.is_marked() { "Golden {junction.name}" } else { junction.name }
-  (first, second) = (place(game, junction.first), place(game, junction.second))
+  (first, second) = (name_at(game, junction.first), name_at(game, junction.second))
   if junction.feature is :fork(_) { return "{name} forks to {first} and {second}." }
   if game.units_needed(at) == 0 { return "{name} is a column, and leads to {second}." }
   later = if junction.first == junction.second { "" } else { ", then to {second}" }
   "{name} needs {game.units_needed(at)}, and leads to {first}{later}."
 }
 
-fn place(game: Game, number: Int) -> Text { game.cave.junctions.get(number)?.name else "the river" }
+// The name of a junction, or of the river that comes after the last.
+fn name_at(game: Game, number: Int) -> Text {
+  game.cave.junctions.get(number)?.name else "the river"
+}
