@@ -1,9 +1,8 @@
 import icons { Icon }
 import widgets/shortcuts
 import ./arrival
-import ./chooser { Chooser }
+import ./dialogs { Dialogs }
 import ./headline { Headline }
-import ./help { Help }
 import ./keys { Request }
 import ./panel { Panel }
 import ./play
@@ -15,8 +14,6 @@ import ./travel
 
 with Speaker = WebAudio {}
 
-var is_choosing = false
-var shows_help = false
 var listener = shortcuts.Listener()
 
 fn carry_out(request: Request) {
@@ -26,8 +23,8 @@ fn carry_out(request: Request) {
     :undo => play.undo()
     :restart => play.restart()
     :hint => play.ask_for_hint()
-    :choose => @is_choosing = true
-    :help => @shows_help = true
+    :choose => dialogs.open_caves()
+    :help => dialogs.open_help()
   }
 }
 
@@ -80,7 +77,7 @@ view Page() {
         >
           <Icon name={if sound.is_on { icons.volume_2 } else { icons.volume_x }}/>
         </button>
-        <button class="ghost icon" aria-label="How to play" on.click={@shows_help = true}>
+        <button class="ghost icon" aria-label="How to play" on.click={dialogs.open_help()}>
           <Icon name={icons.circle_question_mark}/>
         </button>
       </div>
@@ -88,7 +85,7 @@ view Page() {
         <p>{heading.caption}</p>
         <h2>{heading.title}</h2>
       </hgroup>
-      <button on.click={@is_choosing = true}><Icon name={icons.map}/>"Caves"</button>
+      <button on.click={dialogs.open_caves()}><Icon name={icons.map}/>"Caves"</button>
       <Lesson text={heading.lesson}/>
       if travel.place is :wild(name) { <Share key={name.id()} name={name}/> }
       if arrival.state == :no_such_cave {
@@ -100,9 +97,8 @@ view Page() {
     } else {
       <Stage/>
       <Headline/>
-      <Panel is_behind_dialog={@shows_help or @is_choosing}/>
+      <Panel/>
     }
-    if @shows_help { <Help on.close={@shows_help = false}/> }
-    if @is_choosing { <Chooser on.close={@is_choosing = false}/> }
+    <Dialogs/>
   </main>
 }

@@ -1,15 +1,16 @@
 // What stands beside the cave: the news, the controls and the figures.
 import icons { Icon }
 import ./caves/catalog { levels }
+import ./dialogs
 import ./news
 import ./play
 import ./session
 import ./travel
 import ./words
 
-pub view Panel(is_behind_dialog: Bool) {
+pub view Panel() {
   <section class="panel" aria-label="Progress">
-    <NewsBox is_behind_dialog={is_behind_dialog}/>
+    <NewsBox/>
     <Controls/>
     <Goals/>
     <Ledger/>
@@ -19,7 +20,7 @@ pub view Panel(is_behind_dialog: Bool) {
 
 // A screen reader hears only the parts that are new, so a forecast doesn't repeat a hint or an
 // offer.
-view NewsBox(is_behind_dialog: Bool) {
+view NewsBox() {
   <div class="news {session.outcome.name}">
     <div role="status" aria-atomic="false">
       if news.current.title is some(title) { <h3>{title}</h3> }
@@ -27,16 +28,16 @@ view NewsBox(is_behind_dialog: Bool) {
         for sentence in news.current.sentences { <span>"{sentence} "</span> }
       </p>
     </div>
-    if session.outcome == :won { <Onward is_behind_dialog={is_behind_dialog}/> }
+    if session.outcome == :won { <Onward/> }
   </div>
 }
 
 // Nothing behind a dialog can take the focus, so Next cave takes it when it's first within reach.
-view Onward(is_behind_dialog: Bool) {
-  var has_been_in_reach = not is_behind_dialog
+view Onward() {
+  var has_been_in_reach = not dialogs.is_open
 
   task wait_for_dialog {
-    run while not is_behind_dialog
+    run while not dialogs.is_open
 
     @has_been_in_reach = true
   }
