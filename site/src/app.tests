@@ -1,5 +1,5 @@
 import test_tabs { css, wait }
-import ./driver { cloud, figures, news, open_page, rain_on }
+import ./driver { cloud, figures, heading, news, open_page, rain_on }
 
 with test_tabs
 
@@ -13,6 +13,26 @@ test "three rains win the first cave, and the figures follow" {
   expect news(tab)
     == "The stones have met It took 3,000 years, and the bats fly free. It can't be done sooner."
   expect tab.attribute(cloud(1), "aria-disabled") == "true"
+}
+
+test "the README's first game goes as it says, by a mouse, the keys or a finger" {
+  way = each("mouse", "keys", "finger")
+  tab = open_page(has_touch_screen: way == "finger")
+  if way == "finger" { tab.tap(cloud(1)) } else { tab.hover(cloud(1)) }
+  expect news(tab).starts_with("Crack 1 brings 3 units: 2 for the stones, and 1 for the river.")
+  for _ in 0..3 {
+    match way {
+      "mouse" => tab.click(cloud(1))
+      "keys" => tab.press("1")
+      else => tab.tap(cloud(1))
+    }
+  }
+
+  wait(6s)
+  expect news(tab)
+    == "The stones have met It took 3,000 years, and the bats fly free. It can't be done sooner."
+  tab.press("enter")
+  expect heading(tab).ends_with("Turning Water")
 }
 
 test "a slower win says what's possible" {
