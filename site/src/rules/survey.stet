@@ -92,8 +92,9 @@ fn read_formation(name: Str, rows: [Str], is_marked: Bool) -> Formation {
   root = locate(rows, name)
   var drawn = List<u8>()
   for row in rows[root.y + 1..] {
-    if not is_hollow(row[root.x]) { break }
-    drawn.push(row[root.x])
+    symbol = row.bytes.get(root.x) else fail BadSurvey.misshapen(name)
+    if not is_hollow(symbol) { break }
+    drawn.push(symbol)
   }
 
   half_height = drawn.size / 2

@@ -21,3 +21,22 @@ test "a survey with a mistake is refused" {
   expect read_cave(sample_survey.replace("^", ".")) fails BadSurvey.misshapen("B")
   expect read_cave(sample_survey.replace("C drips to river", "C drips to A")) fails BadSurvey.uphill
 }
+
+test "a survey is refused if a row under a spike is too short to reach it" {
+  survey = """
+    ##1#2####3#..####Y######Z##
+    #######A....ins
+    ##
+
+    1 rains 3 on A
+    2 rains 4 on Y
+    3 rains 3 on Z
+    Y forks to B  C
+    Z forks to C and D
+    A drips to F t E
+    B F
+    C dr
+    D do
+    """
+  expect read_cave(survey) fails BadSurvey.misshapen("A")
+}
